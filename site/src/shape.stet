@@ -1,0 +1,54 @@
+// The sizes that a block can have, and how its cells wrap around when it repeats.
+import ./tile { Side, opposite }
+
+pub const longest_side = 6
+
+pub type Length = Int where 1 <= it <= longest_side
+
+// A shape's cells are numbered from 0, in reading order.
+pub data Shape { width: Length, height: Length }
+
+pub fn Shape.area(self) -> Int { @width * @height }
+
+pub fn Shape.label(self) -> Text { "{@width} × {@height}" }
+
+// The cell that lands on (x, y) when the shape is repeated in every direction from (0, 0).
+pub fn Shape.cell_at(self, x: Int, y: Int) -> Int {
+  claim 0 <= result < @area()
+  claim result % @width == x.floor_mod(@width) and result / @width == y.floor_mod(@height)
+
+  y.floor_mod(@height) * @width + x.floor_mod(@width)
+}
+
+// The cell across that side. For a cell on the rim, it's one on the opposite rim.
+pub fn Shape.neighbor(self, cell: Int, side: Side) -> Int {
+  require 0 <= cell < @area()
+  claim 0 <= result < @area()
+
+  @cell_at(cell % @width + side.dx, cell / @width + side.dy)
+}
+
+// Cells that touch on a repeated floor are neighbors in the shape.
+pub proof fn neighbors_touch(shape: Shape, x: i32, y: i32, side: Side) {
+  claim shape.neighbor(shape.cell_at(x, y), side) == shape.cell_at(x + side.dx, y + side.dy)
+}
+
+pub proof fn neighbors_are_mutual(shape: Shape, cell: Int, side: Side) {
+  require 0 <= cell < shape.area()
+  claim shape.neighbor(shape.neighbor(cell, side), opposite(side)) == cell
+}
+
+// Every shape, with the fewest tiles first. Of those with the same area, the widest comes first.
+pub fn smallest_first() -> List<Shape> {
+  claim every shape: Shape { result.has(shape) }
+  claim every later in 0..result.size {
+    every earlier in 0..later { result[earlier].area() <= result[later].area() }
+  }
+
+  var shapes = List<Shape>()
+  for height in 1..longest_side + 1 {
+    for width in 1..longest_side + 1 { shapes.push(Shape { width, height }) }
+  }
+
+  shapes.sorted_by(shape => shape.area())
+}
