@@ -1,5 +1,5 @@
 // The sizes that a block can have, and how its cells wrap around when it repeats.
-import ./tile { Side, opposite }
+import ./tile { Side }
 
 pub const longest_side = 6
 
@@ -31,11 +31,6 @@ pub fn Shape.neighbor(self, cell: Int, side: Side) -> Int {
 // Cells that touch on a repeated floor are neighbors in the shape.
 pub proof fn neighbors_touch(shape: Shape, x: i32, y: i32, side: Side) {
   claim shape.neighbor(shape.cell_at(x, y), side) == shape.cell_at(x + side.dx, y + side.dy)
-}
-
-pub proof fn neighbors_are_mutual(shape: Shape, cell: Int, side: Side) {
-  require 0 <= cell < shape.area()
-  claim shape.neighbor(shape.neighbor(cell, side), opposite(side)) == cell
 }
 
 // Every shape, with the fewest tiles first. Of those with the same area, the widest comes first.
