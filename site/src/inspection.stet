@@ -1,0 +1,96 @@
+// The inspector's whole job: to search every shape, smallest first, and give a verdict.
+import ./block { Block, is_ruled_out }
+import ./search { Search }
+import ./shape { Shape, smallest_first }
+import ./tile { Tile }
+
+// He goes home after this many steps. Few sets need a hundredth of it, but some need far more.
+pub const steps_in_a_shift = 3_000_000
+
+// A block that has been shown to be the smallest that its tiles make.
+pub type Finding { pub readonly block: Block }
+  claim every shape: Shape {
+    if shape.area() < @block.shape.area() { is_ruled_out(@block.tiles, shape) }
+  }
+
+pub fn Finding.score(self) -> Int { @block.shape.area() }
+
+pub type Verdict = smallest(Finding) | no_block | undecided
+
+pub fn Verdict.score(self) -> Int? {
+  match self {
+    :smallest(finding) => finding.score()
+    :no_block | :undecided => none
+  }
+}
+
+pub type Inspection {
+  shapes: List<Shape>,
+  // How many of the shapes come before the one that's being searched.
+  position: Int = 0,
+  pub readonly search: Search,
+  pub readonly steps: Int = 0,
+}
+  claim every shape: Shape { @shapes.has(shape) }
+  claim every later in 0..@shapes.size {
+    every earlier in 0..later { @shapes[earlier].area() <= @shapes[later].area() }
+  }
+  claim 0 <= @position < @shapes.size and @search.shape == @shapes[@position]
+  claim every earlier in 0..@position { is_ruled_out(@search.tiles, @shapes[earlier]) }
+
+pub fn Inspection.new(tiles: [Tile]) -> Inspection {
+  claim result.search.tiles == tiles
+
+  shapes = smallest_first()
+  Inspection { search: Search(tiles, shapes[0]), shapes }
+}
+
+// What he can say so far. It's undecided until the search has finished.
+pub fn Inspection.verdict(self) -> Verdict {
+  claim if result is :smallest(finding) { finding.block.tiles == @search.tiles }
+  claim if result is :no_block {
+    every shape: Shape { is_ruled_out(@search.tiles, shape) }
+  }
+
+  claim (result is :undecided) == not @is_finished()
+  claim if not @is_finished() { result.score() is none }
+
+  if @search.block() is some(block) { return :smallest(Finding { block }) }
+  if @is_finished() { :no_block } else { :undecided }
+}
+
+pub fn Inspection.is_finished(self) -> Bool {
+  @search.laid.size == @search.shape.area()
+    or (@search.is_exhausted() and @position == @shapes.size - 1)
+}
+
+pub fn Inspection.can_go_on(self) -> Bool { @steps < steps_in_a_shift and not @is_finished() }
+
+pub fn Inspection.ruled_out(self) -> List<Shape> {
+  claim every shape in result { is_ruled_out(@search.tiles, shape) }
+
+  @shapes[..if @search.is_exhausted() { @position + 1 } else { @position }]
+}
+
+// Takes up to that many steps.
+pub fn Inspection.advance(edit self, step_count: Int) {
+  claim @search.tiles == old @search.tiles
+
+  for _ in 0..step_count {
+    if not @can_go_on() { return }
+    @steps += 1
+    if @search.is_exhausted() {
+      @position += 1
+      @search = Search(@search.tiles, @shapes[@position])
+    } else {
+      @search.step()
+    }
+  }
+}
+
+// Nobody can lay a smaller block than the inspector's from the same tiles, so no score is too high.
+pub proof fn score_is_never_too_high(finding: Finding, rival: Block) {
+  require rival.tiles == finding.block.tiles
+  claim finding.score() <= rival.cells.size
+  claim finding.score() == finding.block.cells.size
+}
