@@ -1,0 +1,39 @@
+import test_tabs { css, open_tab }
+import ./page_helpers { bench_code, click_edge, edge_selector }
+
+with test_tabs
+
+test "a click paints an edge, and a second click flips it" {
+  tab = open_tab("/")
+  expect bench_code(tab) == "BRbg-GBgr-RGrb"
+  tab.click("Gold")
+  click_edge(tab, "B left")
+  expect bench_code(tab) == "BRbg-GBgg-RGrb"
+  click_edge(tab, "B left")
+  expect bench_code(tab) == "BRbg-GBgG-RGrb"
+  expect tab.count(css("[aria-label='Tile B'] [transform='rotate(270)'] .wedge.gold.tab")) == 1
+}
+
+test "edges can be flipped from the keyboard" {
+  tab = open_tab("/")
+  tab.click("Flip")
+  tab.press_in(css(edge_selector("A right")), "enter")
+  tab.press_in(css(edge_selector("A bottom")), "space")
+  expect bench_code(tab) == "BrBg-GBgr-RGrb"
+}
+
+test "tiles are turned, copied and removed" {
+  tab = open_tab("/")
+  tab.click("Copy A")
+  tab.click("Turn D")
+  tab.click("Remove B")
+  expect bench_code(tab) == "BRbg-RGrb-gBRb"
+}
+
+test "the rack holds from one to eight tiles" {
+  tab = open_tab("/")
+  for _ in 0..5 { tab.click("Add a tile") }
+  expect tab.is_visible("8 of 8") and tab.is_disabled("Copy A") and not tab.is_visible("Add a tile")
+  for _ in 0..7 { tab.click("Remove A") }
+  expect bench_code(tab) == "bbbb" and tab.is_disabled("Remove A")
+}
