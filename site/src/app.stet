@@ -1,4 +1,5 @@
 import widgets/tooltips
+import ./room { Room }
 import ./workbench { Workbench }
 
 view Page() {
@@ -11,6 +12,7 @@ view Page() {
     </header>
     <div class="site">
       <Workbench/>
+      <div class="scene"><Room/></div>
     </div>
     <tooltips.Tooltips/>
   </main>

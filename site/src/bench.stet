@@ -1,5 +1,6 @@
 // The state of the workbench: the design, and the tool that's in hand.
 import ./design { Change, Design, Tool }
+import ./visit
 
 const first_code = "BRbg-GBgr-RGrb"
 
@@ -8,4 +9,7 @@ pub var tool = Tool.brush(:blue)
 
 pub fn pick_up(chosen: Tool) { @tool = chosen }
 
-pub fn apply(change: Change) { @design.apply(change) }
+pub fn apply(change: Change) {
+  @design.apply(change)
+  visit.tiles_changed()
+}

@@ -1,4 +1,7 @@
-import test_tabs { BrowserTab, css }
+import test_tabs { BrowserTab, becomes_true, css }
+import ./design { tile_name }
+import ./helpers { tiles_of }
+import ./tile { Edge, Side }
 
 // Reads the tiles on the workbench back from their edges' labels, as a code.
 pub fn bench_code(tab: BrowserTab) -> Text {
@@ -22,3 +25,26 @@ fn edge_letter(tab: BrowserTab, place: Str) -> Text {
 pub fn edge_selector(place: Str) -> Text { ".edge[aria-label^='{place}']" }
 
 pub fn click_edge(tab: BrowserTab, place: Str) { tab.click(css(edge_selector(place))) }
+
+// Makes the set that the code describes, by the clicks that a person would use.
+pub fn build(tab: BrowserTab, code: Str) {
+  tiles = tiles_of(code)
+  while tab.count(css(".edge")) > 4 * tiles.size { tab.click("Remove A") }
+  while tab.count(css(".edge")) < 4 * tiles.size { tab.click("Add a tile") }
+  for index, tile in tiles {
+    for side in Side.all {
+      set_edge(tab, "{tile_name(index)} {side.name}", tile.edge(side))
+    }
+  }
+}
+
+fn set_edge(tab: BrowserTab, place: Str, edge: Edge) {
+  tab.click(edge.glaze.label)
+  wanted = "{place}: {edge.glaze.name} {edge.facing.name}"
+  while tab.count(css(edge_selector(wanted))) == 0 { click_edge(tab, place) }
+}
+
+pub fn call_and_wait(tab: BrowserTab) {
+  tab.click("Call the inspector")
+  expect becomes_true(60s, () => tab.is_visible("Call the inspector"))
+}

@@ -58,3 +58,5 @@ h2 small { font: 0.85rem var(--font-sans); color: var(--muted-foreground); }
 }
 
 .add:hover { border-color: var(--foreground); color: var(--foreground); }
+
+.call { height: 3rem; font-size: 1.05rem; }

@@ -4,6 +4,7 @@ import ./bench
 import ./design { Tool, most_tiles, tile_name }
 import ./tile { Glaze, Side, Tile, Edge }
 import ./tile_art { TileFace, TileLetter, Wedge, angle, wedge }
+import ./visit
 
 pub view Workbench() {
   <section class="workbench" aria-label="Your tiles">
@@ -21,7 +22,24 @@ pub view Workbench() {
         </li>
       }
     </ul>
+    <CallButton/>
   </section>
+}
+
+view CallButton() {
+  fn press() {
+    if visit.phase is :searching(_) { return visit.end() }
+    visit.begin(bench.design.tiles)
+    Window.scroll_into_view("room")
+  }
+
+  <button class="primary call" on.click={press()}>
+    if visit.phase is :searching(_) {
+      <Icon name={icons.hand}/>"Stop the search"
+    } else {
+      <Icon name={icons.concierge_bell}/>"Call the inspector"
+    }
+  </button>
 }
 
 view Tools() {

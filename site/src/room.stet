@@ -1,0 +1,135 @@
+// The room, where the inspector tries his shapes and where his find spreads.
+import ./bench
+import ./block { Block }
+import ./floor_art { FloorLetter, FloorTile, TileStock, middle }
+import ./search { Search }
+import ./shape { Shape }
+import ./tile_art { tile_size }
+import ./visit
+
+// How many tiles there are from the middle of the room to its walls.
+const half_width = 10
+const half_height = 5
+
+var shows_marks = true
+
+pub view Room() {
+  live found: Block? = if visit.verdict is some(:smallest(finding)) { finding.block } else { none }
+
+  <div class="room" id="room">
+    (right, bottom) = (half_width * tile_size, half_height * tile_size)
+    <svg
+      class="floor"
+      viewBox="{-right} {-bottom} {2 * right} {2 * bottom}"
+      preserveAspectRatio="xMidYMid slice"
+      role="img"
+      aria-label={describe(@found)}
+    >
+      <TileStock set="bench" tiles={bench.design.tiles}/>
+      if @found is some(block) {
+        <FinishedFloor block={block}/>
+      } else if visit.phase is :searching(inspection) {
+        <Attempt search={inspection.search}/>
+      }
+    </svg>
+    if @found is not none {
+      <label class="caption">
+        <input type="checkbox" role="switch" checked={edit @shows_marks}/>"Show his marks"
+      </label>
+    }
+  </div>
+}
+
+fn describe(found: Block?) -> Text {
+  block = found else return "An unfinished floor"
+  "A floor on which a {block.shape.label()} block repeats"
+}
+
+// Moves a shape to the middle of the room.
+fn centered(shape: Shape) -> Text {
+  "translate({-shape.width * tile_size / 2} {-shape.height * tile_size / 2})"
+}
+
+// The chalk outline of a shape, with the tiles that he has down so far.
+view Attempt(search: Search) {
+  width = search.shape.width
+
+  <g class="attempt" transform={centered(search.shape)}>
+    for cell in 0..search.shape.area() {
+      <rect
+        class="chalk"
+        x={cell % width * tile_size}
+        y={cell / width * tile_size}
+        width={tile_size}
+        height={tile_size}
+      />
+    }
+    // They're faint, since they change too quickly to be comfortable at full strength.
+    <g opacity="0.45">
+      for cell, index in search.laid key cell {
+        <FloorTile set="bench" index={index} x={cell % width} y={cell / width}/>
+      }
+    </g>
+    <g
+      class="lens"
+      style.translate="{middle(search.laid.size % width)}px {middle(search.laid.size / width)}px"
+    >
+      <path d="M50 50 L115 115"/>
+      <circle r="68"/>
+    </g>
+    <Tag shape={search.shape} words="Trying"/>
+  </g>
+}
+
+view FinishedFloor(block: Block) {
+  shape = block.shape
+  (left, top) = (shape.width / 2 - half_width - 1, shape.height / 2 - half_height - 1)
+  (right, bottom) = (left + 2 * half_width + 2, top + 2 * half_height + 2)
+
+  <g class="finished" transform={centered(shape)}>
+    <TileStock set="found" tiles={block.tiles}/>
+    for y in top..bottom {
+      for x in left..right {
+        <g class="spreading" style.animation-delay="{arrival_ms(shape, x, y)}ms">
+          <FloorTile set="found" index={block.index_at(x, y)} x={x} y={y}/>
+        </g>
+      }
+    }
+    if @shows_marks {
+      <g class="repeats">
+        for x in left..right if x % shape.width == 0 {
+          <path d="M{x * tile_size} {top * tile_size} V{bottom * tile_size}"/>
+        }
+        for y in top..bottom if y % shape.height == 0 {
+          <path d="M{left * tile_size} {y * tile_size} H{right * tile_size}"/>
+        }
+      </g>
+      <Frame block={block}/>
+    }
+  </g>
+}
+
+// The block is there at once. Its copies follow in a wave, the nearest first.
+fn arrival_ms(shape: Shape, x: Int, y: Int) -> Int {
+  (across, down) = (x - x.floor_mod(shape.width), y - y.floor_mod(shape.height))
+  if across == 0 and down == 0 { return 0 }
+  450 + 70 * (across.abs() + down.abs()) + 12 * shape.cell_at(x, y)
+}
+
+view Frame(block: Block) {
+  (width, height) = (block.shape.width, block.shape.height)
+
+  <rect class="frame-shadow" width={width * tile_size} height={height * tile_size}/>
+  <rect class="frame" width={width * tile_size} height={height * tile_size}/>
+  for cell, index in block.cells key cell {
+    <FloorLetter index={index} x={cell % width} y={cell / width}/>
+  }
+  <Tag shape={block.shape} words="Smallest:"/>
+}
+
+view Tag(shape: Shape, words: Str) {
+  <g class="tag" transform="translate({shape.width * tile_size / 2} -62)">
+    <rect x="-160" y="-34" width="320" height="68" rx="34"/>
+    <text y="13">"{words} {shape.label()}"</text>
+  </g>
+}
