@@ -7,6 +7,8 @@
   --font-heading: "Iowan Old Style", "Palatino Linotype", Palatino, Georgia, serif;
   --grout: #2b2320;
   --porcelain: #fbf3df;
+  --red-ink: light-dark(#ad3a26, #f0957a);
+  --blue-ink: light-dark(#1f4f8f, #9cc2ec);
   --panel: light-dark(#fffcf4, #272220);
 }
 

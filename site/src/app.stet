@@ -1,4 +1,5 @@
 import widgets/tooltips
+import ./report { Report }
 import ./room { Room }
 import ./workbench { Workbench }
 
@@ -12,7 +13,7 @@ view Page() {
     </header>
     <div class="site">
       <Workbench/>
-      <div class="scene"><Room/></div>
+      <div class="scene"><Room/><Report/></div>
     </div>
     <tooltips.Tooltips/>
   </main>

@@ -1,0 +1,76 @@
+// What the inspector says, and how he feels about it.
+import ./inspection { Finding, Inspection, steps_in_a_shift }
+import ./visit { Phase }
+
+pub type Mood = stern | peering | smug | wary | rattled | outwitted | weary
+
+// The quip is in his own voice, and the detail gives the facts.
+pub data Remark { mood: Mood, quip: Text, detail: Text }
+
+pub fn remark_on(phase: Phase) -> Remark {
+  match phase {
+    :away => Remark {
+      mood: :stern,
+      quip: "I can't abide a floor that repeats too soon.",
+      detail: "Design your tiles, and then call him. You score a point for each tile in the smallest repeating block that he can make from them.",
+    }
+    :searching(_) => Remark {
+      mood: :peering,
+      quip: "Hmm. Hmmmm.",
+      detail: "He's trying every size of block, from the smallest up.",
+    }
+    :interrupted => undecided(
+      "You've changed them under my very nose!",
+      "The tiles changed before he had finished.",
+    )
+    :reported(inspection) => report_on(inspection)
+  }
+}
+
+fn report_on(inspection: Inspection) -> Remark {
+  progress = "with {inspection.ruled_out().size} of the 36 sizes ruled out"
+  match inspection.verdict() {
+    :smallest(finding) => appraise(finding)
+    :no_block => Remark {
+      mood: :wary,
+      quip: "I don't pass what I can't measure.",
+      detail: "No block up to 6 × 6 repeats, so there's nothing to score. Either these tiles can't cover a floor, or their pattern is too long for his ruler.",
+    }
+    :undecided if inspection.can_go_on() =>
+      undecided("I hadn't finished!", "You stopped him {progress}.")
+    :undecided => undecided(
+      "Five o'clock. I'm going home.",
+      "His shift ended after {steps_in_a_shift.with_commas()} steps, {progress}.",
+    )
+  }
+}
+
+fn undecided(quip: Str, reason: Str) -> Remark {
+  Remark { mood: :weary, quip, detail: "Undecided. {reason} An unfinished search earns no score." }
+}
+
+fn appraise(finding: Finding) -> Remark {
+  (mood, quip) = reaction(finding.score())
+  assurance = if finding.score() == 1 {
+    "No block is smaller than that."
+  } else {
+    "Every smaller size is ruled out."
+  }
+
+  Remark {
+    mood,
+    quip,
+    detail: "His smallest block is {finding.block.shape.label()}, so you score {finding.score()}. {assurance}",
+  }
+}
+
+table reaction(score: Int) -> (Mood, Str) {
+  1       => (:smug, "One tile, over and over. I've seen livelier graph paper.")
+  2..=3   => (:smug, "Stripes. I spotted them from the doorstep.")
+  4..=6   => (:smug, "My tea didn't even get cold.")
+  7..=10  => (:wary, "Hm. I had to put on my other glasses.")
+  11..=18 => (:wary, "Devious. I shall be keeping an eye on you.")
+  19..=25 => (:rattled, "My knees! Do you know how long I was down there?")
+  26..=35 => (:rattled, "Forty years in the trade, and never such a floor.")
+  else    => (:outwitted, "That's the very end of my ruler. I am… outwitted.")
+}

@@ -1,0 +1,86 @@
+.report { display: grid; grid-template-columns: 8.5rem minmax(0, 1fr) auto; align-items: center; gap: 0.9rem; }
+
+.speech {
+  position: relative;
+  display: flex;
+  align-items: center;
+  justify-content: space-between;
+  gap: 0.5rem 0.9rem;
+  min-height: 9rem;
+  padding: 0.8rem 1.1rem;
+  border: 1px solid var(--border);
+  border-radius: 14px;
+  background: var(--panel);
+}
+
+.speech::before {
+  content: "";
+  position: absolute;
+  left: -9px;
+  width: 16px;
+  height: 16px;
+  border: inherit;
+  border-width: 0 0 1px 1px;
+  background: inherit;
+  rotate: 45deg;
+}
+
+.speech p { margin: 0; }
+.speech .quip { margin-bottom: 0.4rem; font: italic 600 1.25rem/1.2 var(--font-heading); }
+.detail { font-size: 0.9rem; color: var(--muted-foreground); }
+
+.stamp {
+  display: grid;
+  flex: none;
+  padding: 0.35rem 0.6rem;
+  border: 4px double;
+  border-radius: 8px;
+  color: var(--red-ink);
+  font-size: 0.7rem;
+  letter-spacing: 0.08em;
+  text-align: center;
+  text-transform: uppercase;
+  rotate: -7deg;
+}
+
+.stamp.scored { min-width: 5rem; color: var(--blue-ink); }
+.stamp strong { font: 700 2.8rem/1 var(--font-heading); letter-spacing: 0; }
+
+.clipboard {
+  position: relative;
+  display: grid;
+  grid-template: repeat(6, 1.5rem) / repeat(6, 1.95rem);
+  gap: 1px;
+  margin: 0.4rem 0 0;
+  padding: 0.7rem 0.3rem 0.3rem;
+  border: 6px solid #a97b4f;
+  border-radius: 9px;
+  background: #fffcf4;
+  color: var(--grout);
+  font-size: 0.72rem;
+  list-style: none;
+}
+
+/* The clip. */
+.clipboard::before { content: ""; position: absolute; inset: -11px 35% auto; height: 17px; border-radius: 6px 6px 2px 2px; background: linear-gradient(#d5d5d2, #8d8d8a); }
+
+.clipboard li { display: grid; place-items: center; margin: 0; border-radius: 0.75rem; }
+.crossed { color: #7d726b; background: linear-gradient(to top left, #0000 46%, #c0432d 48% 52%, #0000 54%); }
+.open { background: #f4d074; }
+.circled { background: #1f4f8f; color: #fff; font-weight: 700; }
+
+@media (max-width: 74rem) {
+  .report { grid-template-columns: 5.5rem minmax(0, 1fr) auto; }
+  .speech { flex-wrap: wrap; }
+}
+
+@media (max-width: 38rem), (56rem < width <= 64rem) {
+  .report { grid-template-columns: 5.5rem minmax(0, 1fr); }
+  .clipboard { grid-column: 1 / -1; justify-self: center; grid-template-columns: repeat(6, 2.6rem); }
+}
+
+@media (prefers-reduced-motion: no-preference) {
+  .stamp { animation: thump 0.25s ease-in; }
+}
+
+@keyframes thump { from { opacity: 0; scale: 2; } }

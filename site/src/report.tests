@@ -1,0 +1,57 @@
+import test_tabs { css, open_tab, wait }
+import ./helpers { endless_code }
+import ./page_helpers { build, call_and_wait, click_edge }
+
+with test_tabs
+
+test "a find is scored by its area, and all before it is crossed off" {
+  tab = open_tab("/")
+  build(tab, "rbbb-BBbR-grGB-BbRb")
+  call_and_wait(tab)
+  expect tab.texts(css(".stamp")) == ["Score 6"]
+  expect tab.texts(css(".detail"))
+    == ["His smallest block is 3 × 2, so you score 6. Every smaller size is ruled out."]
+  expect tab.texts(css(".circled")) == ["3×2"]
+  expect tab.texts(css(".crossed")).join(" ") == "1×1 2×1 1×2 3×1 1×3 4×1 2×2 1×4 5×1 1×5 6×1"
+}
+
+test "tiles that make no block get no score" {
+  tab = open_tab("/")
+  tab.click("Remove C")
+  call_and_wait(tab)
+  expect tab.texts(css(".stamp")) == ["No block No score"]
+  expect tab.count(css(".crossed")) == 36 and tab.count(css(".finished")) == 0
+}
+
+test "a search that's stopped is undecided, and can be begun again" {
+  tab = open_tab("/")
+  tab.click("Call the inspector")
+  wait(150ms)
+  tab.click("Stop the search")
+  wait(10s)
+  expect tab.texts(css(".stamp")) == ["Undecided No score"]
+  expect tab.has_text(css(".detail"), "You stopped him with 1 of the 36 sizes ruled out.")
+  expect tab.texts(css(".crossed")) == ["1×1"] and tab.count(css(".finished")) == 0
+  call_and_wait(tab)
+  expect tab.texts(css(".stamp")) == ["Score 3"]
+}
+
+test "changing a tile in the middle of a search leaves it undecided" {
+  tab = open_tab("/")
+  tab.click("Call the inspector")
+  wait(150ms)
+  click_edge(tab, "A top")
+  wait(10s)
+  expect tab.texts(css(".stamp")) == ["Undecided No score"]
+  expect tab.count(css(".crossed")) == 0 and tab.count(css(".finished")) == 0
+}
+
+test "a search that outlasts his shift is undecided" {
+  set_time_limit(120s)
+  tab = open_tab("/")
+  build(tab, endless_code)
+  call_and_wait(tab)
+  expect tab.texts(css(".stamp")) == ["Undecided No score"]
+  expect tab.has_text(css(".detail"), "His shift ended after 3,000,000 steps")
+  expect tab.count(css(".clipboard .open")) == 1
+}
