@@ -18,6 +18,7 @@
 
 .floor { display: block; width: 100%; height: 100%; user-select: none; }
 
+.gap { fill: #fffc; font: 700 48px var(--font-heading); text-anchor: middle; dominant-baseline: central; }
 .chalk { fill: #fff1; stroke: #fffb; stroke-width: 4; stroke-dasharray: 16 9; }
 .lens { transition: translate 0.25s ease-out; }
 .lens circle { fill: #e4f4ff44; stroke: #e3b84f; stroke-width: 12; }

@@ -1,6 +1,7 @@
 // The room, where the inspector tries his shapes and where his find spreads.
 import ./bench
 import ./block { Block }
+import ./dry_run { DryRun }
 import ./floor_art { FloorLetter, FloorTile, TileStock, middle }
 import ./search { Search }
 import ./shape { Shape }
@@ -30,12 +31,16 @@ pub view Room() {
         <FinishedFloor block={block}/>
       } else if visit.phase is :searching(inspection) {
         <Attempt search={inspection.search}/>
+      } else {
+        <LooseTiles/>
       }
     </svg>
     if @found is not none {
       <label class="caption">
         <input type="checkbox" role="switch" checked={edit @shows_marks}/>"Show his marks"
       </label>
+    } else if visit.phase is not :searching(_) {
+      <p class="caption">"A quick dry run, not a block. He tries harder."</p>
     }
   </div>
 }
@@ -43,6 +48,20 @@ pub view Room() {
 fn describe(found: Block?) -> Text {
   block = found else return "An unfinished floor"
   "A floor on which a {block.shape.label()} block repeats"
+}
+
+view LooseTiles() {
+  live patch = DryRun(bench.design.tiles)
+
+  <g class="dry-run" transform="scale(1.1) {centered(Shape { width: 1, height: 1 })}">
+    for spot in @patch.gaps key (spot.x, spot.y) {
+      <text class="gap" x={middle(spot.x)} y={middle(spot.y)}>"?"</text>
+    }
+    for spot, index in @patch.laid key (spot.x, spot.y) {
+      <FloorTile set="bench" index={index} x={spot.x} y={spot.y}/>
+      <FloorLetter index={index} x={spot.x} y={spot.y}/>
+    }
+  </g>
 }
 
 // Moves a shape to the middle of the room.

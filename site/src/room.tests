@@ -61,3 +61,13 @@ test "his marks can be hidden, to see the floor alone" {
   tab.click("Show his marks")
   expect tab.count(css(".frame")) == 0 and floor_row(tab, 0, 0, 3) == "ABC"
 }
+
+test "the dry run follows each change, and marks where nothing fits" {
+  tab = open_tab("/")
+  row_lengths = [7, 11, 13, 13, 13, 11, 7]
+  expect tab.count(css(".dry-run use")) == row_lengths.sum() and tab.count(css(".gap")) == 0
+  expect tab.attribute(css(".dry-run use[x='150'][y='50']"), "href") == "#bench-1"
+  expect tab.texts(css(".dry-run .letter"))[..5] == ["A", "A", "C", "B", "A"]
+  build(tab, "bbbb")
+  expect tab.count(css(".dry-run use")) == 1 and tab.count(css(".gap")) == 4
+}
