@@ -17,7 +17,7 @@ pub fn bench_code(tab: BrowserTab) -> Text {
 
 fn edge_letter(tab: BrowserTab, place: Str) -> Text {
   label = tab.attribute(css(edge_selector(place)), "aria-label") else panic("no such edge")
-  [_, _, glaze, facing] = label.words().list() else panic("an edge has an odd label")
+  [_, _, glaze, facing, ..] = label.words().list() else panic("an edge has an odd label")
   if facing == "tab" { glaze[..1].upper_ascii() } else { glaze[..1] }
 }
 

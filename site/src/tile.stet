@@ -29,6 +29,8 @@ pub table opposite(side: Side) -> Side {
 // Two edges match when one is a tab and the other is a notch of the same glaze.
 pub fn Edge.matches(self, other: Edge) -> Bool { @glaze == other.glaze and @facing != other.facing }
 
+pub fn Edge.label(self) -> Text { "{@glaze.name} {@facing.name}" }
+
 pub fn Edge.flipped(self) -> Edge {
   claim every other: Edge { @matches(other) == (other == result) }
 

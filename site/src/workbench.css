@@ -32,16 +32,6 @@ h2 small { font: 0.85rem var(--font-sans); color: var(--muted-foreground); }
 }
 
 .rack li { margin: 0; }
-.rack li > svg { display: block; width: 100%; touch-action: manipulation; }
-.face { filter: drop-shadow(0 3px 2px #0004); }
-.tile-buttons { display: flex; justify-content: center; }
-
-.edge { fill: transparent; stroke-width: 4; stroke-linejoin: round; cursor: pointer; outline: none; }
-.edge:focus-visible { stroke: var(--foreground); fill: #fff4; }
-
-@media (hover: hover) {
-  .edge:hover { fill: #fff4; }
-}
 
 .add {
   display: flex;
@@ -60,3 +50,6 @@ h2 small { font: 0.85rem var(--font-sans); color: var(--muted-foreground); }
 .add:hover { border-color: var(--foreground); color: var(--foreground); }
 
 .call { height: 3rem; font-size: 1.05rem; }
+
+.advice { min-height: 2lh; margin: 0; font-size: 0.85rem; color: var(--muted-foreground); }
+.advice strong { color: var(--red-ink); }

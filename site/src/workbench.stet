@@ -2,8 +2,10 @@
 import icons { Icon }
 import ./bench
 import ./design { Tool, most_tiles, tile_name }
-import ./tile { Glaze, Side, Tile, Edge }
-import ./tile_art { TileFace, TileLetter, Wedge, angle, wedge }
+import ./hints { first_unmatched }
+import ./tile { Edge, Glaze, opposite }
+import ./tile_art { Wedge }
+import ./tile_card { TileCard }
 import ./visit
 
 pub view Workbench() {
@@ -22,8 +24,19 @@ pub view Workbench() {
         </li>
       }
     </ul>
+    <p class="advice"><Advice/></p>
     <CallButton/>
   </section>
+}
+
+view Advice() {
+  if first_unmatched(bench.design.tiles) is some((index, side)) {
+    wanted = bench.design.tiles[index].edge(side).flipped()
+    <strong>"{tile_name(index)} can't be used."</strong>
+    " Its {side.name} edge needs a tile with a {wanted.label()} on the {opposite(side).name}."
+  } else {
+    "Every edge has a match. Point at one to see which edges it fits."
+  }
 }
 
 view CallButton() {
@@ -69,61 +82,4 @@ view Joint(glaze: Glaze) {
     <Wedge edge={Edge { glaze, facing: :tab }} side={:right}/>
     <g transform="translate(100 0)"><Wedge edge={Edge { glaze, facing: :notch }} side={:left}/></g>
   </svg>
-}
-
-view TileCard(index: Int, tile: Tile) {
-  live name = tile_name(index)
-
-  <li>
-    <svg viewBox="-72 -72 144 144" role="group" aria-label="Tile {@name}">
-      <g class="face" aria-hidden="true"><TileFace tile={tile}/><TileLetter letter={@name}/></g>
-      for side in Side.all {
-        <EdgeButton index={index} side={side} edge={tile.edge(side)}/>
-      }
-    </svg>
-    <div class="tile-buttons">
-      <button
-        class="ghost icon small"
-        aria-label="Turn {@name}"
-        data-tip="Turn clockwise"
-        on.click={bench.apply(:turn(index))}
-      >
-        <Icon name={icons.rotate_cw}/>
-      </button>
-      <button
-        class="ghost icon small"
-        aria-label="Copy {@name}"
-        data-tip="Copy"
-        disabled={not bench.design.can_add()}
-        on.click={bench.apply(:duplicate(index))}
-      >
-        <Icon name={icons.copy_plus}/>
-      </button>
-      <button
-        class="ghost icon small"
-        aria-label="Remove {@name}"
-        data-tip="Remove"
-        disabled={not bench.design.can_remove()}
-        on.click={bench.apply(:remove(index))}
-      >
-        <Icon name={icons.trash_2}/>
-      </button>
-    </div>
-  </li>
-}
-
-view EdgeButton(index: Int, side: Side, edge: Edge) {
-  fn work() { bench.apply(:work(index, side, bench.tool)) }
-
-  <path
-    class="edge"
-    d={wedge(edge)}
-    transform="rotate({angle(side)})"
-    role="button"
-    tabindex="0"
-    aria-label="{tile_name(index)} {side.name}: {edge.glaze.name} {edge.facing.name}"
-    on.click={work()}
-    on.keydown.enter={work()}
-    on.keydown.space.prevent={work()}
-  />
 }

@@ -37,3 +37,24 @@ test "the rack holds from one to eight tiles" {
   for _ in 0..7 { tab.click("Remove A") }
   expect bench_code(tab) == "bbbb" and tab.is_disabled("Remove A")
 }
+
+test "an edge that nothing fits is flagged, until it's given a match" {
+  tab = open_tab("/")
+  expect tab.count(css(".flag")) == 0
+  tab.click("Red")
+  click_edge(tab, "A top")
+  expect tab.count(css(".flag")) == 1
+  expect tab.is_visible("A bottom: blue notch (unmatched)")
+  expect tab.texts(css(".advice"))
+    == ["A can't be used. Its bottom edge needs a tile with a blue tab on the top."]
+  click_edge(tab, "A bottom")
+  expect tab.count(css(".flag")) == 0 and tab.has_text(css(".advice"), "Every edge has a match.")
+}
+
+test "pointing at an edge outlines just those that it fits" {
+  tab = open_tab("/")
+  tab.hover(css(edge_selector("A right")))
+  expect tab.attribute(css(".partner"), "aria-label") == "B left: red notch"
+  tab.hover("Call the inspector")
+  expect tab.count(css(".partner")) == 0
+}
