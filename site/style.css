@@ -14,3 +14,6 @@
 
 html, body { background: light-dark(#f3ead8, #191615); }
 h2 { font-family: var(--font-heading); font-size: 1.3rem; }
+
+/* Toasts go at the top, where they don't cover the verdict. */
+.toasts { --toasts-inset: 5rem 1rem auto auto; }

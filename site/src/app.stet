@@ -1,20 +1,31 @@
+import icons { Icon }
+import widgets/toasts
 import widgets/tooltips
+import ./pattern_book { PatternBook }
+import ./progress
 import ./report { Report }
 import ./room { Room }
 import ./workbench { Workbench }
 
 view Page() {
-  <main>
+  <main id="top">
     <header>
       <hgroup>
         <h1>"Outwit the Floor Inspector"</h1>
         <p>"He hunts for the smallest block of your tiles that repeats. Make it a big one."</p>
       </hgroup>
+      if progress.book.best_score() is some(best) {
+        <button class="ghost best" on.click={Window.scroll_to("book")}>
+          <Icon name={icons.trophy}/>"Best {best} of 36"
+        </button>
+      }
     </header>
     <div class="site">
       <Workbench/>
       <div class="scene"><Room/><Report/></div>
     </div>
+    <PatternBook/>
+    <toasts.ToastList/>
     <tooltips.Tooltips/>
   </main>
 }

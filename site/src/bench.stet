@@ -13,3 +13,8 @@ pub fn apply(change: Change) {
   @design.apply(change)
   visit.tiles_changed()
 }
+
+pub fn open(code: Str) {
+  @design = Design.from_code(code) else return
+  visit.tiles_changed()
+}

@@ -12,3 +12,25 @@ pub fn inspect(tiles: [Tile]) -> Inspection {
 
 // These fit together in so many ways that finishing their search takes over 170 million steps.
 pub const endless_code = "gRbB-BbBB-BbBB-bbGB-BbBB-RbbB-bbGB-gbbR"
+
+// A design at par for each goal, in order. These are spoilers.
+pub const par_codes: List<Text> = [
+  "RbrB",
+  "RRrB-gbGr",
+  "RbgB-GRGr-gRrr",
+  "RBbB-Bbrb",
+  "RGrb-RBrR-RbrG-Rgrg-RrrB",
+  "rbbb-BBbR-grGB-BbRb",
+  "RBBR-GrrR-brrB-Rbgb",
+  "gRrB-Rbgg-GGGr",
+  "gbgg-gGgr-GRGB-GbGr-gRGB",
+  "Rrbg-bGrB-RbbG-BgrR-RrBG",
+  "gRbB-gGGr-GRGB-Bbgg-gGgr-GbGg",
+  "bbbB-BbRb-RrBB-rBrR",
+  "GgGB-Rbgg-RGgr-GRGG-gRrr",
+  "Rrbb-RBrR-BBbR-BrrB-BbrG-Bgrb",
+  "Rrbb-RBrR-Bbrb-BBbR-BrrB-Bbbb",
+  "BGrB-RBbB-Rbrg-RGrb",
+  "gRrB-GRGB-gbgg-gGgr-RRgB-GbGr",
+  "rbGB-GbbB-bbgB-BbrG-RgRB-gbBB",
+]

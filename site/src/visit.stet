@@ -1,9 +1,10 @@
 // The state of the inspector's visit, and the pace at which he works.
 import ./inspection { Inspection, Verdict }
+import ./progress
 import ./tile { Tile }
 
 // This many steps fit between two frames.
-pub const most_steps_at_once = 20_000
+const most_steps_at_once = 20_000
 
 // He's `interrupted` if the tiles were changed while he was searching.
 pub type Phase = away | interrupted | searching(Inspection) | reported(Inspection)
@@ -20,7 +21,9 @@ pub fn begin(tiles: [Tile]) { @phase = :searching(Inspection(tiles)) }
 
 // He reports whatever he knows by now.
 pub fn end() {
-  if @phase is :searching(inspection) { @phase = :reported(inspection) }
+  :searching(inspection) = @phase else return
+  if inspection.verdict() is :smallest(finding) { progress.record(finding) }
+  @phase = :reported(inspection)
 }
 
 // What he was doing, or has said, doesn't apply to other tiles.

@@ -1,0 +1,22 @@
+import ./helpers { endless_code, par_codes }
+import ./shape { smallest_first }
+
+test "there's a goal for every area that a block can have" {
+  expect Set.of(goals.map(goal => goal.score))
+    == Set.of(smallest_first().map(shape => shape.area()))
+}
+
+test "every par can be met" {
+  book = Book.from_codes(par_codes)
+  for goal in goals { expect book.floor(goal.score)?.block.tiles.size == goal.par }
+}
+
+test "the floor with fewer tiles is kept, whichever came first" {
+  codes: List<Text> = ["BBrr-RRbb", "BBrr-RRbb-gggg"]
+  book = Book.from_codes(each(codes, codes.reversed()))
+  expect book.floor_count() == 1 and book.floor(4)?.block.tiles.size == 2
+}
+
+test "a design that's damaged, blockless or undecided gets no page" {
+  expect Book.from_codes(["36", "BBBB", endless_code]).best_score() is none
+}

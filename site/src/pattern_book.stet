@@ -1,0 +1,83 @@
+// The shelf of floors that the player has collected, with a place for each score.
+import icons { Icon }
+import ./bench
+import ./block { Block }
+import ./book { Goal, goals }
+import ./code
+import ./floor_art { FloorTile, TileStock }
+import ./progress
+import ./shape { Shape, longest_side, smallest_first }
+import ./tile_art { tile_size }
+
+pub view PatternBook() {
+  live stars = goals.count(goal => progress.book.has_star(goal))
+
+  <section id="book" aria-label="Pattern book">
+    <h2>
+      "Pattern book "
+      <small class="tally">
+        "{progress.book.floor_count()} of {goals.size} floors, {@stars.with_noun("star", "stars")}"
+      </small>
+    </h2>
+    <p class="muted">
+      "Every one of these scores can be earned. For a star, get it with no more tiles than par."
+    </p>
+    <ul>
+      for goal in goals {
+        <li id="goal-{goal.score}">
+          if progress.book.floor(goal.score) is some(finding) {
+            <Collected goal={goal} block={finding.block}/>
+          } else {
+            <Missing goal={goal}/>
+          }
+        </li>
+      }
+    </ul>
+  </section>
+}
+
+view Collected(goal: Goal, block: Block) {
+  fn reopen() {
+    bench.open(code.write(block.tiles))
+    Window.scroll_to("top")
+  }
+
+  width = block.shape.width
+
+  <button class="plain leaf" data-tip="Put these tiles on the workbench" on.click={reopen()}>
+    <svg viewBox={view_box(block.shape)} role="img" aria-label="A {block.shape.label()} block">
+      <TileStock set="book-{goal.score}" tiles={block.tiles}/>
+      for cell, index in block.cells key cell {
+        <FloorTile set="book-{goal.score}" index={index} x={cell % width} y={cell / width}/>
+      }
+    </svg>
+    <strong>"{goal.score}"</strong>
+    <small>"{block.tiles.size.with_noun("tile", "tiles")}, par {goal.par}"</small>
+    if progress.book.has_star(goal) {
+      <span class="star" role="img" aria-label="Star"><Icon name={icons.star}/></span>
+    }
+  </button>
+}
+
+// An empty grid suggests the squarest shape that has this area.
+view Missing(goal: Goal) {
+  shapes = smallest_first().filter(shape => shape.area() == goal.score)
+  squarest = shapes.min_by(shape => shape.width + shape.height) else return
+
+  <div class="leaf missing">
+    <svg viewBox={view_box(squarest)} aria-hidden="true">
+      for x in 0..=squarest.width {
+        <path d="M{x * tile_size} 0 V{squarest.height * tile_size}"/>
+      }
+      for y in 0..=squarest.height { <path d="M0 {y * tile_size} H{squarest.width * tile_size}"/> }
+    </svg>
+    <strong>"{goal.score}"</strong>
+    <small>"Par {goal.par}"</small>
+  </div>
+}
+
+// A square around the shape, with room for its tabs.
+fn view_box(shape: Shape) -> Text {
+  side = (max(max(shape.width, shape.height), 3) + 1) * tile_size
+  "{(shape.width * tile_size - side) / 2} {(shape.height * tile_size - side) / 2} {side} {side}"
+}

@@ -1,0 +1,24 @@
+// The player's pattern book, which is kept in the browser.
+import json { Json }
+import storage
+import widgets/toasts
+import ./book { Book }
+import ./code
+import ./inspection { Finding }
+
+data SavedBook { codes: List<Text> = [] }
+SavedBook is Json
+
+live saved = storage.slot("book", SavedBook {})
+
+pub live book = Book.from_codes(@saved.value.codes)
+
+pub fn record(finding: Finding) {
+  if not @book.is_improved_by(finding) { return }
+  tiles = finding.block.tiles
+  @saved.change(it => it.codes.push(code.write(tiles)))
+  toasts.show(
+    "New in your pattern book: {finding.score()}, from {tiles.size.with_noun("tile", "tiles")}.",
+    kind: :success,
+  )
+}
