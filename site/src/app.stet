@@ -5,6 +5,7 @@ import ./pattern_book { PatternBook }
 import ./progress
 import ./report { Report }
 import ./room { Room }
+import ./sharing { ShareButton }
 import ./workbench { Workbench }
 
 view Page() {
@@ -19,6 +20,7 @@ view Page() {
           <Icon name={icons.trophy}/>"Best {best} of 36"
         </button>
       }
+      <ShareButton/>
     </header>
     <div class="site">
       <Workbench/>

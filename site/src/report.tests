@@ -48,8 +48,7 @@ test "changing a tile in the middle of a search leaves it undecided" {
 
 test "a search that outlasts his shift is undecided" {
   set_time_limit(120s)
-  tab = open_tab("/")
-  build(tab, endless_code)
+  tab = open_tab("/?tiles={endless_code}")
   call_and_wait(tab)
   expect tab.texts(css(".stamp")) == ["Undecided No score"]
   expect tab.has_text(css(".detail"), "His shift ended after 3,000,000 steps")

@@ -12,6 +12,24 @@ pub view Workbench() {
   <section class="workbench" aria-label="Your tiles">
     <header>
       <h2>"Your tiles " <small>"{bench.design.tiles.size} of {most_tiles}"</small></h2>
+      <button
+        class="ghost icon"
+        aria-label="Undo"
+        data-tip="Undo"
+        disabled={not bench.history.can_undo()}
+        on.click={bench.undo()}
+      >
+        <Icon name={icons.undo_2}/>
+      </button>
+      <button
+        class="ghost icon"
+        aria-label="Redo"
+        data-tip="Redo"
+        disabled={not bench.history.can_redo()}
+        on.click={bench.redo()}
+      >
+        <Icon name={icons.redo_2}/>
+      </button>
     </header>
     <Tools/>
     <ul class="rack" tabindex="-1">

@@ -1,5 +1,5 @@
 import test_tabs { css, open_tab }
-import ./page_helpers { bench_code, click_edge, edge_selector }
+import ./page_helpers { bench_code, call_and_wait, click_edge, edge_selector }
 
 with test_tabs
 
@@ -57,4 +57,24 @@ test "pointing at an edge outlines just those that it fits" {
   expect tab.attribute(css(".partner"), "aria-label") == "B left: red notch"
   tab.hover("Call the inspector")
   expect tab.count(css(".partner")) == 0
+}
+
+test "changes are undone and redone, and each takes the verdict away" {
+  tab = open_tab("/")
+  expect tab.is_disabled("Undo") and tab.is_disabled("Redo")
+  tab.click("Copy A")
+  call_and_wait(tab)
+  expect tab.count(css(".stamp")) == 1
+  tab.click("Undo")
+  expect bench_code(tab) == "BRbg-GBgr-RGrb" and tab.count(css(".stamp")) == 0
+  call_and_wait(tab)
+  tab.click("Redo")
+  expect bench_code(tab) == "BRbg-GBgr-RGrb-BRbg" and tab.count(css(".stamp")) == 0
+}
+
+test "a saved design that's damaged gives way to the first one" {
+  tab = open_tab("/")
+  tab.store(:local, "design", `"BRb"`)
+  tab.reload()
+  expect bench_code(tab) == "BRbg-GBgr-RGrb"
 }

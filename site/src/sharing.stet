@@ -1,0 +1,31 @@
+// A link that carries a set of tiles to a friend.
+import browser
+import icons { Icon }
+import router
+import widgets/toasts
+import ./bench
+
+task open_link {
+  code = router.query("tiles") else return
+  if bench.open(code) {
+    toasts.show("These tiles came with your link. Undo brings back your own.")
+  } else {
+    toasts.show("That link's tiles couldn't be read.", kind: :error)
+  }
+
+  // Otherwise a reload would put the link's tiles over whatever had been made of them.
+  router.replace("./")
+}
+
+fn copy_link() {
+  link = "{window.location.origin}{window.location.pathname}?tiles={bench.design.to_code()}"
+  if await Clipboard.write(link) {
+    toasts.show("A link to these tiles is on your clipboard.", kind: :success)
+  } else {
+    toasts.show("Copy this link by hand: {link}", duration: 0s)
+  }
+}
+
+pub view ShareButton() {
+  <button class="ghost" on.click={await copy_link()}><Icon name={icons.link}/>"Share"</button>
+}
