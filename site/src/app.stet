@@ -1,6 +1,9 @@
 import icons { Icon }
+import widgets/shortcuts
 import widgets/toasts
 import widgets/tooltips
+import ./commands
+import ./help { HelpButton }
 import ./pattern_book { PatternBook }
 import ./progress
 import ./report { Report }
@@ -9,7 +12,12 @@ import ./sharing { ShareButton }
 import ./workbench { Workbench }
 
 view Page() {
-  <main id="top">
+  var listener = shortcuts.Listener()
+
+  <main
+    id="top"
+    on.keydown={if @listener.press(event, commands.list) is some(id) { commands.run(id) }}
+  >
     <header>
       <hgroup>
         <h1>"Outwit the Floor Inspector"</h1>
@@ -20,11 +28,12 @@ view Page() {
           <Icon name={icons.trophy}/>"Best {best} of 36"
         </button>
       }
+      <HelpButton/>
       <ShareButton/>
     </header>
     <div class="site">
       <Workbench/>
-      <div class="scene"><Room/><Report/></div>
+      <div class="scene" id="scene"><Room/><Report/></div>
     </div>
     <PatternBook/>
     <toasts.ToastList/>

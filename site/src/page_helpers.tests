@@ -1,4 +1,4 @@
-import test_tabs { BrowserTab, becomes_true, css }
+import test_tabs { BrowserTab, css, wait }
 import ./design { tile_name }
 import ./helpers { tiles_of }
 import ./tile { Edge, Side }
@@ -46,5 +46,6 @@ fn set_edge(tab: BrowserTab, place: Str, edge: Edge) {
 
 pub fn call_and_wait(tab: BrowserTab) {
   tab.click("Call the inspector")
-  expect becomes_true(60s, () => tab.is_visible("Call the inspector"))
+  wait(30s)
+  expect tab.is_visible("Call the inspector")
 }

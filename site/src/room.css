@@ -2,7 +2,6 @@
   position: relative;
   height: clamp(21rem, 100svh - 19.5rem, 36rem);
   overflow: hidden;
-  scroll-margin: 0.5rem;
   border: 10px solid #5b3d2a;
   border-color: #6b4932 #553826 #482f20 #61422d;
   border-radius: 6px;

@@ -17,7 +17,7 @@ var shows_marks = true
 pub view Room() {
   live found: Block? = if visit.verdict is some(:smallest(finding)) { finding.block } else { none }
 
-  <div class="room" id="room">
+  <div class="room">
     (right, bottom) = (half_width * tile_size, half_height * tile_size)
     <svg
       class="floor"

@@ -1,6 +1,7 @@
 // The panel where tiles are designed.
 import icons { Icon }
 import ./bench
+import ./commands
 import ./design { Tool, most_tiles, tile_name }
 import ./hints { first_unmatched }
 import ./tile { Edge, Glaze, opposite }
@@ -58,13 +59,7 @@ view Advice() {
 }
 
 view CallButton() {
-  fn press() {
-    if visit.phase is :searching(_) { return visit.end() }
-    visit.begin(bench.design.tiles)
-    Window.scroll_into_view("room")
-  }
-
-  <button class="primary call" on.click={press()}>
+  <button class="primary call" on.click={commands.call_or_stop()}>
     if visit.phase is :searching(_) {
       <Icon name={icons.hand}/>"Stop the search"
     } else {

@@ -1,0 +1,54 @@
+import test_tabs { css, open_tab, role, wait }
+import ./helpers { endless_code }
+import ./page_helpers { bench_code, call_and_wait, click_edge }
+
+with test_tabs
+
+test "the keys pick tools, undo, redo and call the inspector" {
+  tab = open_tab("/?tiles=bbbb")
+  for (key, side) in [
+    ("g", "top"), ("g", "bottom"), ("r", "left"), ("b", "right"), ("r", "right"), ("f", "top"),
+  ] {
+    tab.press(key)
+    click_edge(tab, "A {side}")
+  }
+
+  tab.press("ctrl+z")
+  expect bench_code(tab) == "gRgr"
+  tab.press("ctrl+shift+z")
+  tab.press("i")
+  wait(5s)
+  expect tab.texts(css(".stamp")) == ["Score 1"]
+}
+
+test "following the hint about stripes triples the first score" {
+  tab = open_tab("/")
+  tab.click("Rules and hints")
+  tab.click("How do I get past stripes?")
+  expect tab.has_text(role(:dialog), "only B fits under A")
+  tab.click("Close")
+  for (brush, name) in [("Gold", "A"), ("Red", "B"), ("Blue", "C")] {
+    tab.click(brush)
+    click_edge(tab, "{name} bottom")
+  }
+
+  call_and_wait(tab)
+  expect tab.texts(css(".stamp")) == ["Score 9"]
+}
+
+test "following the hint about two rhythms scores 12" {
+  tab = open_tab("/?tiles=BRrb-BBrr-RrbB-RgbR-RbbG")
+  call_and_wait(tab)
+  expect tab.texts(css(".tag")) == ["Smallest: 6 × 2"]
+}
+
+test "a full rack fits a phone" {
+  tab = open_tab("/?tiles={endless_code}")
+  tab.resize(340, 700)
+  expect not tab.overflows_horizontally(css("html"))
+}
+
+test "random use breaks nothing" {
+  set_time_limit(120s)
+  open_tab("/").run_random_steps(150)
+}

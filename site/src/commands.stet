@@ -1,0 +1,32 @@
+// The keyboard's shortcuts.
+import widgets/shortcuts { Command }
+import ./bench
+import ./design { Tool }
+import ./visit
+
+pub type Action = pick_up(Tool) | call_or_stop | undo | redo
+
+pub live list: List<Command<Action>> = [
+  Command { id: Action.pick_up(:brush(:blue)), label: "Blue brush", keys: "b" },
+  Command { id: Action.pick_up(:brush(:red)), label: "Red brush", keys: "r" },
+  Command { id: Action.pick_up(:brush(:gold)), label: "Gold brush", keys: "g" },
+  Command { id: Action.pick_up(:flip), label: "Flip tool", keys: "f" },
+  Command { id: Action.call_or_stop, label: "Call or stop the inspector", keys: "i" },
+  Command { id: Action.undo, label: "Undo", keys: "mod+z" },
+  Command { id: Action.redo, label: "Redo", keys: "mod+shift+z" },
+]
+
+pub fn run(chosen: Action) {
+  match chosen {
+    :pick_up(tool) => bench.pick_up(tool)
+    :call_or_stop => call_or_stop()
+    :undo => bench.undo()
+    :redo => bench.redo()
+  }
+}
+
+pub fn call_or_stop() {
+  if visit.phase is :searching(_) { return visit.end() }
+  visit.begin(bench.design.tiles)
+  Window.scroll_into_view("scene")
+}
