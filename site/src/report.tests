@@ -54,3 +54,10 @@ test "a search that outlasts his shift is undecided" {
   expect tab.has_text(css(".detail"), "His shift ended after 3,000,000 steps")
   expect tab.count(css(".clipboard .open")) == 1
 }
+
+test "a double click calls him, and doesn't stop him too" {
+  tab = open_tab("/")
+  tab.double_click("Call the inspector")
+  wait(10s)
+  expect tab.texts(css(".stamp")) == ["Score 3"]
+}

@@ -59,7 +59,8 @@ view Advice() {
 }
 
 view CallButton() {
-  <button class="primary call" on.click={commands.call_or_stop()}>
+  // The second half of a double click would stop the search that the first half began.
+  <button class="primary call" on.click={if event.click_count < 2 { commands.call_or_stop() }}>
     if visit.phase is :searching(_) {
       <Icon name={icons.hand}/>"Stop the search"
     } else {
