@@ -9,11 +9,12 @@
   --porcelain: #fbf3df;
   --red-ink: light-dark(#ad3a26, #f0957a);
   --blue-ink: light-dark(#1f4f8f, #9cc2ec);
-  --panel: light-dark(#fffcf4, #272220);
+  --backdrop: light-dark(#e4d5b7, #8d8171);
+  --panel: light-dark(#fffcf4, #2b2623);
 }
 
 html, body { background: light-dark(#f3ead8, #191615); }
 h2 { font-family: var(--font-heading); font-size: 1.3rem; }
 
 /* Toasts go at the top, where they don't cover the verdict. */
-.toasts { --toasts-inset: 5rem 1rem auto auto; }
+.toasts { --toasts-inset: 3rem 1rem auto auto; }

@@ -1,4 +1,5 @@
 import icons { Icon }
+import site
 import widgets/shortcuts
 import widgets/toasts
 import widgets/tooltips
@@ -10,6 +11,8 @@ import ./report { Report }
 import ./room { Room }
 import ./sharing { ShareButton }
 import ./workbench { Workbench }
+
+const config = site.Config { base: "./" }
 
 view Page() {
   var listener = shortcuts.Listener()

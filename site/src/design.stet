@@ -12,8 +12,6 @@ pub type Change = work(Int, Side, Tool) | turn(Int) | duplicate(Int) | remove(In
 pub type Design { pub readonly tiles: List<Tile> }
   claim 1 <= @tiles.size <= most_tiles
 
-pub fn Design.new() -> Design { Design { tiles: [plain_tile()] } }
-
 pub fn Design.from_code(text: Str) -> Design? {
   tiles = try code.read(text)
   if 1 <= tiles.size <= most_tiles { Design { tiles } } else { none }

@@ -70,12 +70,12 @@ view Tricks() {
     "One of your tiles matches itself both ways, so he needs no other. Adding a tile only ever gives him more to choose from."
   </Trick>
   <Trick title="How do I get past stripes?">
-    "In stripes, each tile sits under a copy of itself. Repaint the bottom edges so that only B fits under A, only C under B, and only A under C."
+    "In stripes, each tile sits under a copy of itself. On the three tiles that you began with, repaint the bottom edges so that only B fits under A, only C under B, and only A under C."
   </Trick>
   <Trick title="I've run out of colors">
     "A joint can point either way, so three colors make six kinds. That's enough for a chain of six tiles."
   </Trick>
-  <Trick title="What about 6, 12 or 18?">
+  <Trick title="What about 12 or 18?">
     "Give the floor two rhythms. If one kind of row repeats every two tiles, and the next every three, they line up only every six."
   </Trick>
   <Trick title="Can four tiles really score 25?">

@@ -6,7 +6,7 @@ import ./book { Goal, goals }
 import ./code
 import ./floor_art { FloorTile, TileStock }
 import ./progress
-import ./shape { Shape, longest_side, smallest_first }
+import ./shape { Shape, smallest_first }
 import ./tile_art { tile_size }
 
 pub view PatternBook() {

@@ -1,5 +1,7 @@
 .report { display: grid; grid-template-columns: 8.5rem minmax(0, 1fr) auto; align-items: center; gap: 0.9rem; }
 
+.inspector { border-radius: 50% 50% 8px 8px; background: var(--backdrop); }
+
 .speech {
   position: relative;
   display: flex;
@@ -71,7 +73,8 @@
 
 @media (max-width: 74rem) {
   .report { grid-template-columns: 5.5rem minmax(0, 1fr) auto; }
-  .speech { flex-wrap: wrap; }
+  .speech { flex-wrap: wrap; justify-content: center; }
+  .stamp strong { font-size: 2rem; }
 }
 
 @media (max-width: 38rem), (56rem < width <= 64rem) {

@@ -1,6 +1,8 @@
 .room {
   position: relative;
-  height: clamp(21rem, 100svh - 19.5rem, 36rem);
+  flex: 1;
+  container-type: inline-size;
+  min-height: clamp(21rem, 100svh - 19.5rem, min(36rem, 40vw));
   overflow: hidden;
   border: 10px solid #5b3d2a;
   border-color: #6b4932 #553826 #482f20 #61422d;
@@ -15,7 +17,7 @@
 /* The shadow of the walls. */
 .room::after { content: ""; position: absolute; inset: 0; box-shadow: inset 0 3px 16px #0008; pointer-events: none; }
 
-.floor { display: block; width: 100%; height: 100%; user-select: none; }
+.floor { position: absolute; width: 100%; height: 100%; user-select: none; }
 
 .gap { fill: #fffc; font: 700 48px var(--font-heading); text-anchor: middle; dominant-baseline: central; }
 .chalk { fill: #fff1; stroke: #fffb; stroke-width: 4; stroke-dasharray: 16 9; }
@@ -23,6 +25,7 @@
 .lens circle { fill: #e4f4ff44; stroke: #e3b84f; stroke-width: 12; }
 .lens path { stroke: var(--grout); stroke-width: 24; stroke-linecap: round; }
 
+.shade { fill: #2b100022; }
 .frame-shadow { fill: none; stroke: var(--grout); stroke-width: 20; stroke-linejoin: round; }
 .frame { fill: none; stroke: #fff; stroke-width: 9; stroke-linejoin: round; }
 .repeats { stroke: #fff; stroke-width: 5; stroke-dasharray: 14 11; }
@@ -40,6 +43,14 @@
   background: var(--panel);
   box-shadow: 0 1px 5px #0007;
   font-size: 0.85rem;
+}
+
+@media (max-width: 56rem) {
+  .room { min-height: min(92vw, 28rem); }
+}
+
+@container (max-width: 44rem) {
+  .dry-run { scale: 0.66; }
 }
 
 @media (prefers-reduced-motion: no-preference) {

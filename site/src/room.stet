@@ -3,6 +3,7 @@ import ./bench
 import ./block { Block }
 import ./dry_run { DryRun }
 import ./floor_art { FloorLetter, FloorTile, TileStock, middle }
+import ./props { Bucket, Cat, Plant }
 import ./search { Search }
 import ./shape { Shape }
 import ./tile_art { tile_size }
@@ -35,12 +36,14 @@ pub view Room() {
         <LooseTiles/>
       }
     </svg>
+    <Plant/>
+    if @found is none { <Bucket/> } else { <Cat/> }
     if @found is not none {
       <label class="caption">
         <input type="checkbox" role="switch" checked={edit @shows_marks}/>"Show his marks"
       </label>
     } else if visit.phase is not :searching(_) {
-      <p class="caption">"A quick dry run, not a block. He tries harder."</p>
+      <p class="caption">"A quick dry run of your tiles. The inspector tries harder."</p>
     }
   </div>
 }
@@ -138,6 +141,13 @@ fn arrival_ms(shape: Shape, x: Int, y: Int) -> Int {
 view Frame(block: Block) {
   (width, height) = (block.shape.width, block.shape.height)
 
+  // A shade over the room, with a hole for the block.
+  reach = 2 * half_width * tile_size
+
+  <path
+    class="shade"
+    d="M{-reach} {-reach} H{reach} V{reach} H{-reach} Z M0 0 V{height * tile_size} H{width * tile_size} V0 Z"
+  />
   <rect class="frame-shadow" width={width * tile_size} height={height * tile_size}/>
   <rect class="frame" width={width * tile_size} height={height * tile_size}/>
   for cell, index in block.cells key cell {

@@ -13,7 +13,7 @@ h2 { margin: 0 auto 0 0; }
 h2 small { font: 0.85rem var(--font-sans); color: var(--muted-foreground); }
 
 .tools { display: grid; grid-template-columns: repeat(4, 1fr); gap: 0.35rem; }
-.tools button { gap: 0.3rem; height: 2.6rem; padding: 0 0.25rem; }
+.tools button { gap: 0.3rem; height: 2.6rem; padding: 0 0.25rem; border-color: var(--border); }
 .tools button[aria-pressed="true"] { border-color: var(--foreground); box-shadow: inset 0 0 0 1px var(--foreground); }
 .joint { flex: none; width: 1.6rem; height: 1.6rem; }
 .instruction { min-height: 2lh; margin: 0; font-size: 0.85rem; color: var(--muted-foreground); }
@@ -49,7 +49,7 @@ h2 small { font: 0.85rem var(--font-sans); color: var(--muted-foreground); }
 
 .add:hover { border-color: var(--foreground); color: var(--foreground); }
 
-.call { height: 3rem; font-size: 1.05rem; }
+.call { position: sticky; bottom: 0.5rem; height: 3rem; font-size: 1.05rem; }
 
 .advice { min-height: 2lh; margin: 0; font-size: 0.85rem; color: var(--muted-foreground); }
 .advice strong { color: var(--red-ink); }
