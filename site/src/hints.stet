@@ -17,7 +17,7 @@ pub fn first_unmatched(tiles: [Tile]) -> (Int, Side)? {
   none
 }
 
-// The workbench says that a tile with an unmatched edge can't be used, and it never is.
+// The workbench says that a tile with an unmatched edge can't be in a block, and it never is.
 pub proof fn unmatched_tiles_are_never_used(block: Block, cell: Int, side: Side) {
   require 0 <= cell < block.cells.size
   claim not is_unmatched(block.tiles, block.tiles[block.cells[cell]], side)

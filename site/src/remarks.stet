@@ -39,7 +39,7 @@ fn report_on(inspection: Inspection) -> Remark {
     :undecided if inspection.can_go_on() =>
       undecided("I hadn't finished!", "You stopped him {progress}.")
     :undecided => undecided(
-      "Five o'clock. I'm going home.",
+      "Five o'clock. Next time, bring fewer tiles.",
       "His shift ended after {steps_in_a_shift.with_commas()} steps, {progress}.",
     )
   }

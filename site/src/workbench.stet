@@ -51,7 +51,7 @@ pub view Workbench() {
 view Advice() {
   if first_unmatched(bench.design.tiles) is some((index, side)) {
     wanted = bench.design.tiles[index].edge(side).flipped()
-    <strong>"{tile_name(index)} can't be used."</strong>
+    <strong>"{tile_name(index)} can't be in a block."</strong>
     " Its {side.name} edge needs a tile with a {wanted.label()} on the {opposite(side).name}."
   } else {
     "Every edge has a match. Point at one to see which edges it fits."

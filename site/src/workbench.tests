@@ -46,7 +46,7 @@ test "an edge that nothing fits is flagged, until it's given a match" {
   expect tab.count(css(".flag")) == 1
   expect tab.is_visible("A bottom: blue notch (unmatched)")
   expect tab.texts(css(".advice"))
-    == ["A can't be used. Its bottom edge needs a tile with a blue tab on the top."]
+    == ["A can't be in a block. Its bottom edge needs a tile with a blue tab on the top."]
   click_edge(tab, "A bottom")
   expect tab.count(css(".flag")) == 0 and tab.has_text(css(".advice"), "Every edge has a match.")
 }
