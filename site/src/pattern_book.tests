@@ -37,6 +37,7 @@ test "a stopped search saves nothing, and a repeated one is saved once" {
   expect tab.stored(:local, "book") is none
   call_and_wait(tab)
   call_and_wait(tab)
+  expect tab.count(css("#goal-3 use[y='50']")) == 3
   expect tab.stored(:local, "book") == `{"codes":["BRbg-GBgr-RGrb"]}`
 }
 

@@ -71,3 +71,21 @@ test "the dry run follows each change, and marks where nothing fits" {
   build(tab, "bbbb")
   expect tab.count(css(".dry-run use")) == 1 and tab.count(css(".gap")) == 4
 }
+
+test "his marks lie on the block and between its copies" {
+  tab = open_tab("/")
+  call_and_wait(tab)
+  expect tab.texts(css(".finished [transform^='translate(250 50)']")) == ["C"]
+  expect [0, 100, 200, 300].map(x => tab.count(css(".repeats [d='M{x} -600 V600']")))
+    == [1, 0, 0, 1]
+}
+
+test "the floor's tiles have the edges that the player gave them" {
+  tab = open_tab("/")
+  call_and_wait(tab)
+  for (angle, edge) in [
+    (0, "gold.tab"), (90, "blue.tab"), (180, "gold.notch"), (270, "red.notch"),
+  ] {
+    expect tab.count(css("#found-1 [transform='rotate({angle})'] .{edge}")) == 1
+  }
+}

@@ -78,3 +78,12 @@ test "a saved design that's damaged gives way to the first one" {
   tab.reload()
   expect bench_code(tab) == "BRbg-GBgr-RGrb"
 }
+
+test "a tab of each glaze sticks out further than a notch" {
+  tab = open_tab("/")
+  for name in ["A", "B", "C"] {
+    top = tab.bounding_box(css(edge_selector("{name} top")))
+    bottom = tab.bounding_box(css(edge_selector("{name} bottom")))
+    expect top.height > bottom.height * 1.2
+  }
+}
