@@ -26,7 +26,7 @@ The pattern book has a place for each of the 18 possible scores, and a star for 
 The brief left these open, so they were decided here:
 
 - "Which way each faces" could mean an edge or a tile, and the player fixes both. Two edges match when a tab meets a notch of its color. The inspector never turns a tile, but may repeat it or leave it out.
-- A block is a rectangle of up to 6 × 6, repeated in straight rows and columns. Smaller means fewer tiles, among those rectangles, so a 7 × 1 isn't considered. Of two sizes with the same area, he tries the wider first.
+- A block is a rectangle of up to 6 × 6, repeated in straight rows and columns. Smaller means fewer tiles, among those rectangles, so a 7 × 2 isn't considered. Of two sizes with the same area, he tries the wider first.
 - If all 36 sizes are ruled out, there's no block and so no score. He doesn't say whether those tiles could cover a floor in some other way.
 - The dry run and his half-laid attempts aren't blocks, and are never framed or scored as one.
 - Par is the fewest tiles that a random search found for each score. It may be possible to beat it.
