@@ -53,6 +53,14 @@ pub fn Tile.accepts(self, side: Side, neighbor: Tile) -> Bool {
   @edge(side).matches(neighbor.edge(opposite(side)))
 }
 
+// If `accepts` were too strict, the inspector could rule out a size that does have a block.
+pub proof fn accepts_just_what_interlocks(a: Tile, b: Tile) {
+  spec fit_across = a.right.glaze == b.left.glaze and a.right.facing != b.left.facing
+  spec fit_down = a.bottom.glaze == b.top.glaze and a.bottom.facing != b.top.facing
+  claim a.accepts(:right, b) == fit_across and b.accepts(:left, a) == fit_across
+  claim a.accepts(:bottom, b) == fit_down and b.accepts(:top, a) == fit_down
+}
+
 pub fn Tile.with_edge(self, side: Side, edge: Edge) -> Tile {
   claim every other: Side {
     result.edge(other) == if other == side { edge } else { @edge(other) }
