@@ -17,7 +17,10 @@ pub fn Finding.score(self) -> Int { @block.shape.area() }
 
 pub type Verdict = smallest(Finding) | no_block | undecided
 
+// What the stamp shows: a point for each tile of a find, and no score for anything else.
 pub fn Verdict.score(self) -> Int? {
+  claim if self is :smallest(finding) { result == finding.block.cells.size } else { result is none }
+
   match self {
     :smallest(finding) => finding.score()
     :no_block | :undecided => none
@@ -93,4 +96,5 @@ pub proof fn score_is_never_too_high(finding: Finding, rival: Block) {
   require rival.tiles == finding.block.tiles
   claim finding.score() <= rival.cells.size
   claim finding.score() == finding.block.cells.size
+  claim Verdict.smallest(finding).score() is some(stamped) and stamped <= rival.cells.size
 }
