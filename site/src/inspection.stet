@@ -1,7 +1,7 @@
 // The inspector's whole job: to search every shape, smallest first, and give a verdict.
 import ./block { Block, is_ruled_out }
 import ./search { Search }
-import ./shape { Shape, smallest_first }
+import ./shape { Shape, comes_before, smallest_first }
 import ./tile { Tile }
 
 // He goes home after this many steps. Few sets need a hundredth of it, but some need far more.
@@ -11,6 +11,10 @@ pub const steps_in_a_shift = 3_000_000
 pub type Finding { pub readonly block: Block }
   claim every shape: Shape {
     if shape.area() < @block.shape.area() { is_ruled_out(@block.tiles, shape) }
+  }
+  // Nor do they make a wider block of the same area.
+  claim every shape: Shape {
+    if comes_before(shape, @block.shape) { is_ruled_out(@block.tiles, shape) }
   }
 
 pub fn Finding.score(self) -> Int { @block.shape.area() }
@@ -36,7 +40,7 @@ pub type Inspection {
 }
   claim every shape: Shape { @shapes.has(shape) }
   claim every later in 0..@shapes.size {
-    every earlier in 0..later { @shapes[earlier].area() <= @shapes[later].area() }
+    every earlier in 0..later { comes_before(@shapes[earlier], @shapes[later]) }
   }
   claim 0 <= @position < @shapes.size and @search.shape == @shapes[@position]
   claim every earlier in 0..@position { is_ruled_out(@search.tiles, @shapes[earlier]) }

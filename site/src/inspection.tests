@@ -7,6 +7,12 @@ test "a checkerboard scores 4, once the six shapes before it are ruled out" {
   expect inspection.ruled_out().map(shape => shape.area()) == [1, 2, 2, 3, 3, 4]
 }
 
+test "of two blocks with the same area, he finds the wider" {
+  (tall, wide) = ("RBbb-BBrb", "GRgg-GGgr")
+  expect inspect(tiles_of(tall)).search.block()?.shape.label() == "1 × 2"
+  expect inspect(tiles_of("{tall}-{wide}")).search.block()?.shape.label() == "2 × 1"
+}
+
 test "the very last shape can be the smallest" {
   expect inspect(tiles_of("bBRR-RBbB-rrrb-BRBB-bbBb-Bbbr")).verdict().score() == 36
 }

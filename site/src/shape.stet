@@ -33,17 +33,41 @@ pub proof fn neighbors_touch(shape: Shape, x: i32, y: i32, side: Side) {
   claim shape.neighbor(shape.cell_at(x, y), side) == shape.cell_at(x + side.dx, y + side.dy)
 }
 
-// Every shape, with the fewest tiles first. Of those with the same area, the widest comes first.
+// The shape with fewer tiles comes first. Of two with the same area, the wider does.
+pub spec fn comes_before(first: Shape, second: Shape) -> Bool {
+  (first_area, second_area) = (first.width * first.height, second.width * second.height)
+  first_area < second_area or (first_area == second_area and first.width > second.width)
+}
+
+// Every shape, once each, in the order that the inspector tries them.
 pub fn smallest_first() -> List<Shape> {
   claim every shape: Shape { result.has(shape) }
   claim every later in 0..result.size {
-    every earlier in 0..later { result[earlier].area() <= result[later].area() }
+    every earlier in 0..later { comes_before(result[earlier], result[later]) }
   }
 
   var shapes = List<Shape>()
   for height in 1..longest_side + 1 {
-    for width in 1..longest_side + 1 { shapes.push(Shape { width, height }) }
+    invariant shapes.all_distinct(shape => shape)
+    invariant every shape: Shape { shapes.has(shape) == (shape.height < height) }
+
+    for width in 1..longest_side + 1 {
+      invariant shapes.all_distinct(shape => shape)
+      invariant every shape: Shape {
+        shapes.has(shape) == ((shape.height, shape.width) < (height, width))
+      }
+
+      shapes.push(Shape { width, height })
+    }
   }
 
-  shapes.sorted_by(shape => shape.area())
+  shapes.sort_by(shape => (shape.area(), -shape.width))
+  prove shapes.all_distinct(shape => shape)
+  prove every a: Shape {
+    every b: Shape {
+      if a.area() == b.area() and a.width == b.width { a == b }
+    }
+  }
+
+  shapes
 }
