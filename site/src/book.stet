@@ -1,6 +1,6 @@
 // The pattern book, which keeps the player's most economical floor for each score.
 import ./design { Design }
-import ./inspection { Finding, Inspection, steps_in_a_shift }
+import ./inspection { Finding, inspect }
 
 // Par is the fewest tiles that are known to earn a score. Fewer may be possible.
 pub data Goal { key score: Int, par: Int }
@@ -20,9 +20,7 @@ pub fn Book.from_codes(codes: [Text]) -> Book {
   var book = Book {}
   for code in codes {
     design = Design.from_code(code) else continue
-    var inspection = Inspection(design.tiles)
-    inspection.advance(steps_in_a_shift)
-    if inspection.verdict() is :smallest(finding) { book.add(finding) }
+    if inspect(design.tiles).verdict() is :smallest(finding) { book.add(finding) }
   }
 
   book

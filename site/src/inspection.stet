@@ -1,6 +1,6 @@
 // The inspector's whole job: to search every shape, smallest first, and give a verdict.
 import ./block { Block, is_ruled_out }
-import ./search { Search }
+import ./search { Search, progress_adds_up }
 import ./shape { Shape, comes_before, smallest_first }
 import ./tile { Tile }
 
@@ -44,9 +44,11 @@ pub type Inspection {
   }
   claim 0 <= @position < @shapes.size and @search.shape == @shapes[@position]
   claim every earlier in 0..@position { is_ruled_out(@search.tiles, @shapes[earlier]) }
+  claim 0 <= @steps <= steps_in_a_shift
 
 pub fn Inspection.new(tiles: [Tile]) -> Inspection {
   claim result.search.tiles == tiles
+  claim result.steps == 0 and result.can_go_on()
 
   shapes = smallest_first()
   Inspection { search: Search(tiles, shapes[0]), shapes }
@@ -79,20 +81,54 @@ pub fn Inspection.ruled_out(self) -> List<Shape> {
   @shapes[..if @search.is_exhausted() { @position + 1 } else { @position }]
 }
 
-// Takes up to that many steps.
-pub fn Inspection.advance(edit self, step_count: Int) {
-  claim @search.tiles == old @search.tiles
+// He has moved on to a later shape, or to a later arrangement of the same one.
+pub spec fn Inspection.is_past(self, earlier: Inspection) -> Bool {
+  comes_before(earlier.search.shape, @search.shape)
+    or (@search.shape == earlier.search.shape and @search.is_past(earlier.search))
+}
 
-  for _ in 0..step_count {
+// Takes that many steps, unless he finishes first or his shift ends.
+pub fn Inspection.advance(edit self, step_count: Int) {
+  claim never panics
+  claim @search.tiles == old @search.tiles
+  claim old @steps <= @steps <= old @steps + max(step_count, 0)
+  claim if @can_go_on() { @steps == old @steps + max(step_count, 0) }
+
+  // No step is spent standing still or going back, and once he has stopped nothing changes.
+  claim if step_count > 0 and old @can_go_on() {
+    @steps > old @steps and @is_past(old self)
+  } else {
+    identical(self, old self)
+  }
+
+  for taken in 0..step_count {
+    invariant if taken == 0 { identical(self, old self) } else { @is_past(old self) }
+
     if not @can_go_on() { return }
     @steps += 1
     if @search.is_exhausted() {
       @position += 1
       @search = Search(@search.tiles, @shapes[@position])
     } else {
+      spec before = @search
       @search.step()
+      proof progress_adds_up((old self).search, before, @search)
     }
   }
+}
+
+// A whole shift's work, all at once.
+pub fn inspect(tiles: [Tile]) -> Inspection {
+  claim terminates
+  claim never panics
+  claim result.search.tiles == tiles
+
+  // A player who lets him work is never denied a verdict because he went home early.
+  claim if result.verdict() is :undecided { result.steps == 3_000_000 }
+
+  var inspection = Inspection(tiles)
+  inspection.advance(steps_in_a_shift)
+  inspection
 }
 
 // Nobody can lay a smaller block than the inspector's from the same tiles, so no score is too high.

@@ -1,4 +1,4 @@
-import ./helpers { endless_code, inspect, tiles_of }
+import ./helpers { endless_code, tiles_of }
 import ./tile { Edge, Glaze }
 
 test "a checkerboard scores 4, once the six shapes before it are ruled out" {

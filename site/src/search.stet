@@ -58,10 +58,32 @@ pub fn Search.is_exhausted(self) -> Bool {
   @laid.is_empty() and @next == @tiles.size
 }
 
+// The tile that's in a cell, or for the first empty cell, the one to try there.
+spec fn Search.choice(self, cell: Int) -> Int {
+  if cell < @laid.size { @laid[cell] } else { @next }
+}
+
+// In dictionary order, this search has got further than `earlier`: it has a later choice in the
+// first cell where they differ, or it has the same choices and more.
+pub spec fn Search.is_past(self, earlier: Search) -> Bool {
+  any cell in 0..min(@laid.size, earlier.laid.size) + 1 {
+    is_later = @choice(cell) > earlier.choice(cell)
+    is_longer = cell == earlier.laid.size and cell < @laid.size and @laid[cell] == earlier.next
+    agree_before(cell, @laid, earlier.laid) and (is_later or is_longer)
+  }
+}
+
+// So a search that gets further at each step never comes back to where it has been.
+pub proof fn progress_adds_up(first: Search, second: Search, third: Search) {
+  claim not first.is_past(first)
+  claim if second.is_past(first) and third.is_past(second) { third.is_past(first) }
+}
+
 // Tries one tile, or lifts one.
 pub fn Search.step(edit self) {
   require @laid.size < @shape.area()
   claim @tiles == old @tiles and @shape == old @shape
+  claim if not old @is_exhausted() { @is_past(old self) }
 
   if @next == @tiles.size {
     // Every tile has been tried here, so no block begins with what's laid.
