@@ -17,24 +17,69 @@ pub type Book { floors: Map<Int, Finding> = Map() }
 
 // Only designs are saved, and never scores, so each has to pass inspection again to get in.
 pub fn Book.from_codes(codes: [Text]) -> Book {
+  // Whatever order they were saved in, no design is passed over for one with more tiles.
+  claim every code in codes {
+    if finding_for(code) is some(finding) { result.has_as_good_as(finding) }
+  }
+
+  // No floor is in the book unless one of the designs earned it.
+  claim every _, finding in result.floors {
+    any code in codes { finding_for(code) == finding }
+  }
+
   var book = Book {}
   for code in codes {
-    design = Design.from_code(code) else continue
-    if inspect(design.tiles).verdict() is :smallest(finding) { book.add(finding) }
+    if finding_for(code) is some(finding) { book.add(finding) }
   }
 
   book
 }
 
-pub fn Book.floor(self, score: Int) -> Finding? { @floors.get(score) }
+fn finding_for(code: Str) -> Finding? {
+  claim match Design.from_code(code) {
+    none => result is none
+    some(design) => match inspect(design.tiles).verdict() {
+      :smallest(finding) => result == finding
+      :no_block | :undecided => result is none
+    }
+  }
+
+  design = try Design.from_code(code)
+  if inspect(design.tiles).verdict() is :smallest(finding) { finding } else { none }
+}
+
+pub fn Book.floor(self, score: Int) -> Finding? {
+  claim (result is none) == not @floors.has(score)
+  claim if result is some(finding) { finding.block.cells.size == score }
+
+  @floors.get(score)
+}
+
+// The book has a floor with the same score, from no more tiles.
+spec fn Book.has_as_good_as(self, finding: Finding) -> Bool {
+  @floor(finding.score()) is some(kept) and kept.block.tiles.size <= finding.block.tiles.size
+}
 
 pub fn Book.is_improved_by(self, finding: Finding) -> Bool {
+  claim result == not @has_as_good_as(finding)
+
   kept = @floors.get(finding.score()) else return true
   finding.block.tiles.size < kept.block.tiles.size
 }
 
 fn Book.add(edit self, finding: Finding) {
   claim @floors.has(finding.score())
+
+  // A floor gets in just when its score is new, or it needs fewer tiles than the one that's there.
+  claim if old @has_as_good_as(finding) {
+    identical(self, old self)
+  } else {
+    @floor(finding.score()) == finding
+  }
+
+  claim every score: Int {
+    if score != finding.score() { @floor(score) == old @floor(score) }
+  }
 
   // A floor is never lost, except to one that needs fewer tiles.
   claim every score, before in old @floors {
@@ -47,7 +92,12 @@ fn Book.add(edit self, finding: Finding) {
 
 pub fn Book.floor_count(self) -> Int { @floors.size }
 
-pub fn Book.best_score(self) -> Int? { @floors.keys().max() }
+pub fn Book.best_score(self) -> Int? {
+  claim if result is some(best) { @floors.has(best) }
+  claim every score, _ in @floors { result is some(best) and score <= best }
+
+  @floors.keys().max()
+}
 
 pub fn Book.has_star(self, goal: Goal) -> Bool {
   @floors.get(goal.score) is some(finding) and finding.block.tiles.size <= goal.par

@@ -1,4 +1,4 @@
-import ./helpers { endless_code, par_codes }
+import ./helpers { endless_code, par_codes, tiles_of }
 import ./shape { smallest_first }
 
 test "there's a goal for every area that a block can have" {
@@ -15,6 +15,12 @@ test "the floor with fewer tiles is kept, whichever came first" {
   codes: List<Text> = ["BBrr-RRbb", "BBrr-RRbb-gggg"]
   book = Book.from_codes(each(codes, codes.reversed()))
   expect book.floor_count() == 1 and book.floor(4)?.block.tiles.size == 2
+}
+
+test "of two floors with as many tiles, the first is kept" {
+  codes: List<Text> = ["BBrr-RRbb", "GGrr-RRgg"]
+  saved = each(codes, codes.reversed())
+  expect Book.from_codes(saved).floor(4)?.block.tiles == tiles_of(saved[0])
 }
 
 test "a design that's damaged, blockless or undecided gets no page" {
