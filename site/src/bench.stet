@@ -1,8 +1,7 @@
-// The state of the workbench: the design, its history, and the tool that's in hand.
+// The state of the workbench: the game so far, and the tool that's in hand.
 import storage
-import extra/undo { History }
 import ./design { Change, Design, Tool }
-import ./visit
+import ./game { Game }
 
 // These make stripes, which leaves the player plenty to improve on.
 const first_code = "BRbg-GBgr-RGrb"
@@ -10,9 +9,10 @@ const first_code = "BRbg-GBgr-RGrb"
 // It's read only as the page opens, so that two tabs can work on different designs.
 live saved_code = storage.slot<Text>("design", first_code)
 
-pub var design = Design.from_code(@saved_code.value) else first_design()
-pub var history = History<Design>.new()
+pub var game = Game(Design.from_code(@saved_code.value) else first_design())
 pub var tool = Tool.brush(:blue)
+
+pub live design = @game.design
 
 fn first_design() -> Design {
   Design.from_code(first_code) else panic("the first design has a bad code")
@@ -33,21 +33,21 @@ pub fn open(code: Str) -> ignorable Bool {
 }
 
 pub fn undo() {
-  if @history.undo(edit @design) { after_change() }
+  if @game.undo() { save_design() }
 }
 
 pub fn redo() {
-  if @history.redo(edit @design) { after_change() }
+  if @game.redo() { save_design() }
 }
 
 fn adopt(changed: Design) {
-  if changed == @design { return }
-  @history.record(@design)
-  @design = changed
-  after_change()
+  if @game.adopt(changed) { save_design() }
 }
 
-fn after_change() {
-  visit.tiles_changed()
-  @saved_code.set(@design.to_code())
-}
+fn save_design() { @saved_code.set(@design.to_code()) }
+
+pub fn begin_search() { @game.begin_search() }
+
+pub fn continue_search(step_count: Int) { @game.continue_search(step_count) }
+
+pub fn stop_search() { @game.stop_search() }

@@ -26,7 +26,7 @@ pub fn run(chosen: Action) {
 }
 
 pub fn call_or_stop() {
-  if visit.phase is :searching(_) { return visit.end() }
-  visit.begin(bench.design.tiles)
+  if visit.phase is :searching(_) { return bench.stop_search() }
+  bench.begin_search()
   Window.scroll_into_view("scene")
 }

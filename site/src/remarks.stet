@@ -1,6 +1,6 @@
 // What the inspector says, and how he feels about it.
+import ./game { Phase }
 import ./inspection { Finding, Inspection, steps_in_a_shift }
-import ./visit { Phase }
 
 pub type Mood = stern | peering | smug | wary | rattled | outwitted | weary
 

@@ -1,35 +1,12 @@
-// The state of the inspector's visit, and the pace at which he works.
-import ./inspection { Inspection, Verdict }
+// The inspector's visit as the page shows it, and the pace at which he works.
+import ./bench
 import ./progress
-import ./tile { Tile }
 
 // This many steps fit between two frames.
 const most_steps_at_once = 20_000
 
-// He's `interrupted` if the tiles were changed while he was searching.
-pub type Phase = away | interrupted | searching(Inspection) | reported(Inspection)
-
-pub var phase = Phase.away
-
-pub live verdict: Verdict? = match @phase {
-  :away | :searching(_) => none
-  :interrupted => Verdict.undecided
-  :reported(inspection) => inspection.verdict()
-}
-
-pub fn begin(tiles: [Tile]) { @phase = :searching(Inspection(tiles)) }
-
-// He reports whatever he knows by now.
-pub fn end() {
-  :searching(inspection) = @phase else return
-  if inspection.verdict() is :smallest(finding) { progress.record(finding) }
-  @phase = :reported(inspection)
-}
-
-// What he was doing, or has said, doesn't apply to other tiles.
-pub fn tiles_changed() {
-  @phase = if @phase is :searching(_) { :interrupted } else { :away }
-}
+pub live phase = bench.game.phase
+pub live verdict = bench.game.verdict()
 
 // He starts each shape slowly enough to be watched, and speeds up if it's a long one.
 task work {
@@ -38,10 +15,10 @@ task work {
   var pace = 1
   loop {
     await sleep(pause())
-    if edit @phase is :searching(inspection) {
+    if @phase is :searching(inspection) {
       pace = if inspection.search.is_exhausted() { 4 } else { min(pace * 6, most_steps_at_once) }
-      advance_within_shape(edit inspection, pace)
-      if not inspection.can_go_on() { end() }
+      bench.continue_search(pace)
+      if @verdict is some(:smallest(finding)) { progress.record(finding) }
     }
   }
 }
@@ -51,12 +28,5 @@ fn pause() -> Duration {
     100ms
   } else {
     30ms
-  }
-}
-
-fn advance_within_shape(edit inspection: Inspection, step_count: Int) {
-  for _ in 0..step_count {
-    inspection.advance(1)
-    if inspection.search.is_exhausted() { return }
   }
 }

@@ -17,7 +17,7 @@ pub view Workbench() {
         class="ghost icon"
         aria-label="Undo"
         data-tip="Undo"
-        disabled={not bench.history.can_undo()}
+        disabled={not bench.game.history.can_undo()}
         on.click={bench.undo()}
       >
         <Icon name={icons.undo_2}/>
@@ -26,7 +26,7 @@ pub view Workbench() {
         class="ghost icon"
         aria-label="Redo"
         data-tip="Redo"
-        disabled={not bench.history.can_redo()}
+        disabled={not bench.game.history.can_redo()}
         on.click={bench.redo()}
       >
         <Icon name={icons.redo_2}/>

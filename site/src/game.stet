@@ -1,0 +1,125 @@
+// The tiles on the workbench and the inspector's visit. They're one value, so that no handler can
+// change the tiles and leave him talking about the old ones.
+import extra/undo { History }
+import ./block { is_ruled_out }
+import ./design { Design }
+import ./inspection { Inspection, Verdict }
+import ./shape { Shape }
+
+// He's `interrupted` if the tiles were changed while he was searching.
+pub type Phase = away | interrupted | searching(Inspection) | reported(Inspection)
+
+pub type Game {
+  pub readonly design: Design,
+  pub readonly history: History<Design> = History<Design>.new(),
+  pub readonly phase: Phase = :away,
+}
+  // What he's searching, or has reported on, is what's on the workbench.
+  claim match @phase {
+    :away | :interrupted => true
+    :searching(inspection) | :reported(inspection) => inspection.search.tiles == @design.tiles
+  }
+  // He reports as soon as he has finished, or his shift is over.
+  claim if @phase is :searching(inspection) { inspection.can_go_on() }
+
+pub fn Game.new(design: Design) -> Game { Game { design } }
+
+// The verdict that's on show, if there is one.
+pub fn Game.verdict(self) -> Verdict? {
+  claim if result is some(:smallest(finding)) { finding.block.tiles == @design.tiles }
+  claim if result is some(:no_block) {
+    every shape: Shape { is_ruled_out(@design.tiles, shape) }
+  }
+
+  claim (result is none) == (@phase is :away | :searching(_))
+  claim if @phase is :interrupted { result is some(:undecided) }
+  claim if @phase is :reported(inspection) { result == inspection.verdict() }
+
+  match @phase {
+    :away | :searching(_) => none
+    :interrupted => Verdict.undecided
+    :reported(inspection) => inspection.verdict()
+  }
+}
+
+// A change of tiles leaves a search undecided, and takes any other verdict away.
+spec fn Game.has_dropped_visit_of(self, before: Game) -> Bool {
+  if before.phase is :searching(_) { @verdict() is some(:undecided) } else { @phase is :away }
+}
+
+// This, `undo` and `redo` return false if they had nothing to change.
+pub fn Game.adopt(edit self, design: Design) -> ignorable Bool {
+  claim @design == design and result == (design != old @design)
+  claim if result { @has_dropped_visit_of(old self) } else { @phase == old @phase }
+
+  if design == @design { return false }
+  @history.record(@design)
+  @replace_design(design)
+  true
+}
+
+pub fn Game.undo(edit self) -> ignorable Bool {
+  claim if result { @has_dropped_visit_of(old self) } else { @phase == old @phase }
+
+  var design = copy @design
+  if not @history.undo(edit design) { return false }
+  @replace_design(design)
+  true
+}
+
+pub fn Game.redo(edit self) -> ignorable Bool {
+  claim if result { @has_dropped_visit_of(old self) } else { @phase == old @phase }
+
+  var design = copy @design
+  if not @history.redo(edit design) { return false }
+  @replace_design(design)
+  true
+}
+
+fn Game.replace_design(edit self, take design: Design) {
+  @design = design
+  @phase = if @phase is :searching(_) { :interrupted } else { :away }
+}
+
+pub fn Game.begin_search(edit self) {
+  claim @design == old @design
+  claim @phase is :searching(inspection) and inspection.steps == 0
+
+  @phase = :searching(Inspection(@design.tiles))
+}
+
+// He reports whatever he knows by now.
+pub fn Game.stop_search(edit self) {
+  claim @design == old @design
+  claim if old @phase is :searching(_) {
+    @verdict() is some(:undecided)
+  } else {
+    @phase == old @phase
+  }
+
+  if @phase is :searching(inspection) { @phase = :reported(inspection) }
+}
+
+// Takes up to that many steps, but pauses once a shape has been ruled out, so that it can be seen.
+pub fn Game.continue_search(edit self, step_count: Int) {
+  require step_count > 0
+  claim @design == old @design
+  claim if old @phase is :searching(before) {
+    match @phase {
+      :searching(after) => after.steps > before.steps
+      :reported(after) => not after.can_go_on()
+      :away | :interrupted => false
+    }
+  } else {
+    @phase == old @phase
+  }
+
+  :searching(so_far) = @phase else return
+  var inspection = copy so_far
+  for _ in 0..step_count {
+    inspection.advance(1)
+    if inspection.search.is_exhausted() { break }
+  }
+
+  @phase = if inspection.can_go_on() { :searching(inspection) } else { :reported(inspection) }
+}
