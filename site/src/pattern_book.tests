@@ -1,4 +1,7 @@
-import test_tabs { css, open_tab, wait }
+import json
+import test_tabs { css, open_blank_tab, open_tab, wait }
+import ./drawing_helpers { expect_block, numbers_in, read_drawing }
+import ./helpers { par_codes }
 import ./page_helpers { bench_code, build, call_and_wait }
 
 with test_tabs
@@ -58,4 +61,32 @@ test "a find is still shown in the book when it can't be saved" {
   tab.set_storage_full(true)
   call_and_wait(tab)
   expect tab.texts(css(".tally")) == ["1 of 18 floors, 1 star"]
+}
+
+// The width and height of the block that each of `par_codes` makes.
+const par_sizes: List<(Int, Int)> = [
+  (1, 1), (2, 1), (1, 3), (2, 2), (5, 1), (3, 2), (4, 2), (3, 3), (5, 2),
+  (6, 2), (3, 5), (4, 4), (6, 3), (4, 5), (6, 4), (5, 5), (5, 6), (6, 6),
+]
+
+test "every picture in a full book is a whole block of its own tiles, matching inside and across" {
+  set_time_limit(120s)
+  tab = open_blank_tab()
+  tab.store(:local, "book", "\{\"codes\":{json.encode(par_codes)}}")
+  tab.visit("/")
+  expect tab.texts(css(".tally")) == ["18 of 18 floors, 18 stars"]
+  expect tab.texts(css(".best")) == ["Best 36 of 36"]
+  for position, code in par_codes {
+    (width, height) = par_sizes[position]
+    leaf = "#goal-{width * height} .leaf"
+    expect tab.texts(css("{leaf} strong")) == ["{width * height}"]
+
+    picture = read_drawing(tab, leaf, (0, 0), (width, height))
+    expect_block(picture, width, height)
+    expect picture.all((_, tile) => code.contains(tile))
+
+    [left, top, across, down] =
+      numbers_in(tab, "{leaf} > svg", "viewBox") else panic("an odd viewBox")
+    expect left < 0 and top < 0 and left + across > width * 100 and top + down > height * 100
+  }
 }

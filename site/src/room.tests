@@ -1,4 +1,7 @@
 import test_tabs { BrowserTab, css, open_tab, wait }
+import ./drawing_helpers {
+  Drawing, expect_block, expect_no_clash, numbers_in, read_drawing, tile_at,
+}
 import ./page_helpers { build, call_and_wait, click_edge }
 
 with test_tabs
@@ -31,6 +34,80 @@ test "a staircase is drawn sloping the right way" {
   build(tab, "BRrb-RGgr-GBbg")
   call_and_wait(tab)
   expect [-1, 0, 1, 2].map(y => floor_row(tab, y, -1, 4)) == ["BCABC", "CABCA", "ABCAB", "BCABC"]
+}
+
+test "a drawn 3 × 2 matches inside and across, and fills the room" {
+  expect_finished_floor("rbbb-BBbR-grGB-BbRb", 3, 2)
+}
+
+test "a drawn 5 × 6 matches inside and across, and fills the room" {
+  expect_finished_floor("gRrB-GRGB-gbgg-gGgr-RRgB-GbGr", 5, 6)
+}
+
+test "a drawn 6 × 6 matches inside and across, and fills the room" {
+  expect_finished_floor("rbGB-GbbB-bbgB-BbrG-RgRB-gbBB", 6, 6)
+}
+
+fn expect_finished_floor(code: Str, width: Int, height: Int) {
+  tab = open_tab("/?tiles={code}")
+  call_and_wait(tab)
+  expect tab.texts(css(".stamp")) == ["Score {width * height}"]
+  expect tab.texts(css(".tag")) == ["Smallest: {width} × {height}"]
+  expect tab.texts(css(".circled")) == ["{width}×{height}"]
+  expect ["x", "y", "width", "height"].flat_map(name => numbers_in(tab, ".frame", name))
+    == [width * 100, height * 100]
+
+  floor = read_drawing(tab, ".finished", (-12, -7), (16, 10))
+  expect_block(floor, width, height)
+  expect_no_clash(floor)
+  for (x, y), tile in floor {
+    expect tile == tile_at(floor, x.floor_mod(width), y.floor_mod(height))
+  }
+
+  expect_wall_to_wall(tab, floor)
+  for y in 0..height {
+    for x in 0..width {
+      expect tile_at(floor, x, y) == lettered_tile(tab, code, x, y)
+    }
+  }
+}
+
+fn expect_wall_to_wall(tab: BrowserTab, floor: Drawing) {
+  [left, top, width, height] = numbers_in(tab, ".floor", "viewBox") else panic("an odd viewBox")
+  [across, down] = numbers_in(tab, ".finished", "transform") else panic("an odd transform")
+  for y in (top - down).floor_div(100)..(top + height - down).ceil_div(100) {
+    for x in (left - across).floor_div(100)..(left + width - across).ceil_div(100) {
+      expect floor.has((x, y))
+    }
+  }
+}
+
+// The player's tile whose letter is written at that place in the frame.
+fn lettered_tile(tab: BrowserTab, code: Str, x: Int, y: Int) -> Text {
+  place = css(".finished [transform^='translate({x * 100 + 50} {y * 100 + 50})']")
+  [letter] = tab.texts(place) else panic("there isn't just one letter at {x}, {y}")
+  code.split('-').list()[letter[0] - 'A']
+}
+
+test "tiles that touch in the dry run, or in his attempts, are drawn matching" {
+  set_time_limit(120s)
+
+  // This search is long enough for him to be seen with several rows down.
+  tab = open_tab("/?tiles=gRbB-gGGr-GRGB-Bbgg-gGgr-GbGg")
+  patch = read_drawing(tab, ".dry-run", (-6, -3), (7, 4))
+  expect patch.size > 20
+  expect_no_clash(patch)
+
+  tab.click("Call the inspector")
+  var has_seen_two_rows = false
+  while tab.is_visible("Stop the search") {
+    attempt = read_drawing(tab, ".attempt", (0, 0), (6, 6))
+    expect_no_clash(attempt)
+    if attempt.has((1, 0)) and attempt.has((0, 1)) { has_seen_two_rows = true }
+    wait(30ms)
+  }
+
+  expect has_seen_two_rows
 }
 
 test "while he searches, no shape is full and none is called smallest" {

@@ -1,0 +1,64 @@
+// Reads tiles back from the page's drawings. It shares no code with what drew them.
+import test_tabs { BrowserTab, css }
+
+// The code of the tile that's drawn at each (x, y), such as "BRbg".
+pub type Drawing = Map<(Int, Int), Text>
+
+// Reads all the tiles in `picture`, which have to lie between two corners.
+pub fn read_drawing(tab: BrowserTab, picture: Str, from: (Int, Int), to: (Int, Int)) -> Drawing {
+  var drawing: Drawing = Map(), faces = Map<Text, Text>()
+  for y in from.1..to.1 {
+    for x in from.0..to.0 {
+      laid = css("{picture} use[x='{x * 100 + 50}'][y='{y * 100 + 50}']")
+      if tab.count(laid) == 0 { continue }
+      link = tab.attribute(laid, "href") else panic("a tile refers to nothing")
+      if not faces.has(link) { faces[link] = read_face(tab, link) }
+      drawing[(x, y)] = faces.get(link) else panic("that face has just been read")
+    }
+  }
+
+  expect drawing.size == tab.count(css("{picture} use"))
+  drawing
+}
+
+fn read_face(tab: BrowserTab, link: Str) -> Text {
+  var code = ""
+  for angle in [0, 90, 180, 270] {
+    classes = tab.attribute(css("{link} [transform='rotate({angle})'] .wedge"), "class") else ""
+    [_, glaze, facing] = classes.words().list() else panic("an edge has the classes {classes}")
+    code.add(if facing == "tab" { glaze[..1].upper_ascii() } else { glaze[..1] })
+  }
+
+  code
+}
+
+pub fn tile_at(drawing: Drawing, x: Int, y: Int) -> Text {
+  drawing.get((x, y)) else panic("no tile is drawn at {x}, {y}")
+}
+
+// Wherever two tiles touch, a tab sits in a notch of its color.
+pub fn expect_no_clash(drawing: Drawing) {
+  for (x, y), tile in drawing {
+    if drawing.get((x + 1, y)) is some(beside) { expect locks(tile[1..2], beside[3..4]) }
+    if drawing.get((x, y + 1)) is some(below) { expect locks(tile[2..3], below[0..1]) }
+  }
+}
+
+// The rectangle at the origin is full, and matches inside and across its opposite sides.
+pub fn expect_block(drawing: Drawing, width: Int, height: Int) {
+  for y in 0..height {
+    for x in 0..width {
+      tile = tile_at(drawing, x, y)
+      expect locks(tile[1..2], tile_at(drawing, (x + 1) % width, y)[3..4])
+      expect locks(tile[2..3], tile_at(drawing, x, (y + 1) % height)[0..1])
+    }
+  }
+}
+
+fn locks(edge: Str, other: Str) -> Bool { edge != other and edge.equals_no_case_ascii(other) }
+
+// The numbers in an attribute such as "0 0 400 400" or "translate(-150 -100)".
+pub fn numbers_in(tab: BrowserTab, selector: Str, attribute: Str) -> List<Int> {
+  value = tab.attribute(css(selector), attribute) else ""
+  value.replace("(", " ").replace(")", " ").words().list().filter_map(word => word.to_int())
+}
