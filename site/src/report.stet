@@ -1,5 +1,6 @@
 // The strip below the room: the inspector, what he says, and his clipboard.
-import ./inspection { Inspection, Verdict }
+import ./inspection { Verdict }
+import ./marks { Mark, mark_for }
 import ./portrait { Portrait }
 import ./remarks { remark_on }
 import ./shape { Shape, smallest_first }
@@ -32,19 +33,6 @@ view Stamp(verdict: Verdict) {
       " No score"
     }
   </p>
-}
-
-table Mark | meaning: Str {
-  untried  | "not tried"
-  open     | "not settled"
-  crossed  | "ruled out"
-  circled  | "the smallest block"
-}
-
-fn mark_for(shape: Shape, inspection: Inspection) -> Mark {
-  if inspection.ruled_out().has(shape) { return :crossed }
-  if shape != inspection.search.shape { return :untried }
-  if inspection.is_finished() { :circled } else { :open }
 }
 
 // Every size of block, with its width across and its height down.
