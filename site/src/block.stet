@@ -1,5 +1,5 @@
 // A block is a rectangle of tiles that can repeat in every direction.
-import ./shape { Shape, neighbors_touch }
+import ./shape { Shape, neighbors_are_mutual, neighbors_touch }
 import ./tile { Side, Tile }
 
 // Each cell holds the position of one of the tiles, and that tile matches all four of its
@@ -49,4 +49,64 @@ pub proof fn floor_has_no_clash(block: Block, x: i32, y: i32) {
 
   neighbors_touch(block.shape, x, y, :right)
   neighbors_touch(block.shape, x, y, :bottom)
+}
+
+// The brief's rule for one place in a grid: its tile matches those to its right and below it, which
+// at the rim are on the opposite side. It's kept apart from `is_block` and its helpers, to check
+// them.
+spec fn matches_at(tiles: [Tile], shape: Shape, cells: [Int], x: Int, y: Int) -> Bool {
+  here = tiles[cells[y * shape.width + x]]
+  beside = tiles[cells[y * shape.width + (x + 1) % shape.width]]
+  below = tiles[cells[(y + 1) % shape.height * shape.width + x]]
+  here.right.glaze == beside.left.glaze
+    and here.right.facing != beside.left.facing
+    and here.bottom.glaze == below.top.glaze
+    and here.bottom.facing != below.top.facing
+}
+
+// This is how the frame and the book lay a block's cells out.
+pub proof fn every_block_is_a_matching_grid(block: Block, x: Int, y: Int) {
+  require 0 <= x < block.shape.width and 0 <= y < block.shape.height
+  claim block.cells.size == block.shape.width * block.shape.height
+  claim matches_at(block.tiles, block.shape, block.cells, x, y)
+
+  neighbors_by_row_and_column(block.shape, y * block.shape.width + x)
+}
+
+// If `is_block` asked for more than the brief does, a size could be ruled out that has a block.
+pub proof fn every_matching_grid_is_a_block(tiles: [Tile], shape: Shape, cells: [Int]) {
+  require cells.size == shape.width * shape.height
+  require every index in cells { 0 <= index < tiles.size }
+  require every y in 0..shape.height {
+    every x in 0..shape.width { matches_at(tiles, shape, cells, x, y) }
+  }
+
+  claim is_block(tiles, shape, cells)
+
+  prove every cell in 0..cells.size {
+    tiles[cells[cell]].accepts(:right, tiles[cells[shape.neighbor(cell, :right)]])
+      and tiles[cells[cell]].accepts(:bottom, tiles[cells[shape.neighbor(cell, :bottom)]])
+  } by {
+    neighbors_by_row_and_column(shape, cell)
+    prove matches_at(tiles, shape, cells, cell % shape.width, cell / shape.width)
+  }
+
+  // A cell's left and top sides are its neighbors' right and bottom ones.
+  prove every cell in 0..cells.size {
+    tiles[cells[cell]].accepts(:left, tiles[cells[shape.neighbor(cell, :left)]])
+      and tiles[cells[cell]].accepts(:top, tiles[cells[shape.neighbor(cell, :top)]])
+  } by {
+    neighbors_are_mutual(shape, cell, :left)
+    neighbors_are_mutual(shape, cell, :top)
+  }
+}
+
+proof fn neighbors_by_row_and_column(shape: Shape, cell: Int) {
+  require 0 <= cell < shape.area()
+
+  spec x = cell % shape.width
+  spec y = cell / shape.width
+  claim 0 <= x < shape.width and 0 <= y < shape.height and cell == y * shape.width + x
+  claim shape.neighbor(cell, :right) == y * shape.width + (x + 1) % shape.width
+  claim shape.neighbor(cell, :bottom) == (y + 1) % shape.height * shape.width + x
 }

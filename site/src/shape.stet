@@ -1,5 +1,5 @@
 // The sizes that a block can have, and how its cells wrap around when it repeats.
-import ./tile { Side }
+import ./tile { Side, opposite }
 
 pub const longest_side = 6
 
@@ -31,6 +31,11 @@ pub fn Shape.neighbor(self, cell: Int, side: Side) -> Int {
 // Cells that touch on a repeated floor are neighbors in the shape.
 pub proof fn neighbors_touch(shape: Shape, x: i32, y: i32, side: Side) {
   claim shape.neighbor(shape.cell_at(x, y), side) == shape.cell_at(x + side.dx, y + side.dy)
+}
+
+pub proof fn neighbors_are_mutual(shape: Shape, cell: Int, side: Side) {
+  require 0 <= cell < shape.area()
+  claim shape.neighbor(shape.neighbor(cell, side), opposite(side)) == cell by { cases shape.width }
 }
 
 // The shape with fewer tiles comes first. Of two with the same area, the wider does.
