@@ -24,6 +24,8 @@ pub type DryRun {
 
 // Starts from each tile in turn, and keeps the patch that gets furthest.
 pub fn DryRun.new(tiles: [Tile]) -> DryRun {
+  claim result.tiles == tiles
+
   var best = DryRun { tiles }
   for first in 0..tiles.size {
     var patch = DryRun { tiles }
