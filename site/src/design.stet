@@ -19,6 +19,13 @@ pub fn Design.from_code(text: Str) -> Design? {
 
 pub fn Design.to_code(self) -> Text { code.write(@tiles) }
 
+// A link, or a reload, gives back the very design that was written down.
+pub proof fn design_reads_back(design: Design) {
+  claim Design.from_code(design.to_code()) == design
+
+  code.reads_back(design.tiles)
+}
+
 pub fn Design.can_add(self) -> Bool { @tiles.size < most_tiles }
 
 pub fn Design.can_remove(self) -> Bool { @tiles.size > 1 }
