@@ -89,6 +89,19 @@ fn lettered_tile(tab: BrowserTab, code: Str, x: Int, y: Int) -> Text {
   code.split('-').list()[letter[0] - 'A']
 }
 
+test "all of a 6 × 6 can be seen, on a phone and on a wide, low screen" {
+  set_time_limit(120s)
+  tab = open_tab("/?tiles=bBRR-RBbB-rrrb-BRBB-bbBb-Bbbr")
+  call_and_wait(tab)
+  expect tab.texts(css(".stamp")) == ["Score 36"]
+  for (width, height) in [(340, 700), (1920, 500)] {
+    tab.resize(width, height)
+    (floor, frame) = (tab.bounding_box(css(".floor")), tab.bounding_box(css(".frame")))
+    expect floor.x <= frame.x and frame.x + frame.width <= floor.x + floor.width
+    expect floor.y <= frame.y and frame.y + frame.height <= floor.y + floor.height
+  }
+}
+
 test "tiles that touch in the dry run, or in his attempts, are drawn matching" {
   set_time_limit(120s)
 
