@@ -24,12 +24,27 @@ pub fn read_drawing(tab: BrowserTab, picture: Str, from: (Int, Int), to: (Int, I
 fn read_face(tab: BrowserTab, link: Str) -> Text {
   var code = ""
   for angle in [0, 90, 180, 270] {
-    classes = tab.attribute(css("{link} [transform='rotate({angle})'] .wedge"), "class") else ""
+    edge = "{link} [transform='rotate({angle})']"
+    classes = tab.attribute(css("{edge} .wedge"), "class") else ""
     [_, glaze, facing] = classes.words().list() else panic("an edge has the classes {classes}")
-    code.add(if facing == "tab" { glaze[..1].upper_ascii() } else { glaze[..1] })
+    letter = if facing == "tab" { glaze[..1].upper_ascii() } else { glaze[..1] }
+    expect tab.attribute(css("{edge} .wedge"), "d") == "M-50 -50 {joint(letter)} H50 L0 0 Z"
+    expect tab.attribute(css("{edge} .grout"), "d") == "M-50 -50 {joint(letter)} H50"
+    code.add(letter)
   }
 
   code
+}
+
+// The outline that goes with each color and facing. A notch is its tab's mirror image.
+table joint(letter: Str) -> Str {
+  "B"  => "H-16 c0 -21 32 -21 32 0"
+  "b"  => "H-16 c0 21 32 21 32 0"
+  "R"  => "H-18 l18 -18 L18 -50"
+  "r"  => "H-18 l18 18 L18 -50"
+  "G"  => "H-13 v-14 H13 V-50"
+  "g"  => "H-13 v14 H13 V-50"
+  else => panic("no edge has the letter {letter}")
 }
 
 pub fn tile_at(drawing: Drawing, x: Int, y: Int) -> Text {

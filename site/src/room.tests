@@ -65,6 +65,7 @@ fn expect_finished_floor(code: Str, width: Int, height: Int) {
   }
 
   expect_wall_to_wall(tab, floor)
+  expect_lines_between_copies(tab, width, height)
   for y in 0..height {
     for x in 0..width {
       expect tile_at(floor, x, y) == lettered_tile(tab, code, x, y)
@@ -80,6 +81,14 @@ fn expect_wall_to_wall(tab: BrowserTab, floor: Drawing) {
       expect floor.has((x, y))
     }
   }
+}
+
+fn expect_lines_between_copies(tab: BrowserTab, width: Int, height: Int) {
+  lines = List.filled_by(7, line => line)
+  expect lines.filter(x => tab.count(css(".repeats [d^='M{x * 100} '][d*='V']")) == 1)
+    == lines.filter(x => x % width == 0)
+  expect lines.filter(y => tab.count(css(".repeats [d*=' {y * 100} H']")) == 1)
+    == lines.filter(y => y % height == 0)
 }
 
 // The player's tile whose letter is written at that place in the frame.
