@@ -97,7 +97,7 @@ pub proof fn every_matching_grid_is_a_block(tiles: [Tile], shape: Shape, cells: 
       and tiles[cells[cell]].accepts(:top, tiles[cells[shape.neighbor(cell, :top)]])
   } by {
     neighbors_are_mutual(shape, cell, :left)
-    neighbors_are_mutual(shape, cell, :top)
+    neighbors_are_mutual(shape, cell, :top)  // The same goes for the cell above.
   }
 }
 

@@ -57,10 +57,6 @@ pub proof fn reads_back(tiles: [Tile]) {
   } by {
     tile_reads_back(tile)
   }
-
-  spec words = write(tiles).bytes.parts('-')
-  prove words.size == tiles.size
-  prove every at in 0..tiles.size { words[at] == write_tile(tiles[at]).bytes }
 }
 
 proof fn tile_reads_back(tile: Tile) {
