@@ -22,6 +22,7 @@ The pattern book has a place for each of the 18 possible scores, and a star for 
 - Every block shown matches along all its inner edges and across its opposite sides.
 - A block is called smallest only after all smaller ones have been ruled out.
 - An unfinished search is undecided, and earns no score. That happens if you stop him, if you change a tile while he works, or if his shift of 3,000,000 steps runs out.
+- The verdict on show is about the tiles that are on the workbench.
 
 The brief left these open, so they were decided here:
 
@@ -33,22 +34,44 @@ The brief left these open, so they were decided here:
 
 ## What's proved
 
-For every set of tiles:
+Each of these holds for every set of tiles. No proof covers what a view draws.
 
-- A block matches inside and across its opposite sides, and no two tiles clash on a floor that repeats it (block.stet).
-- No smaller block can be made from the same tiles than the one that he calls smallest, and its score is its number of tiles (inspection.stet).
+**Blocks**
+
+- A block matches inside and across its opposite sides, and every grid that does so counts as a block. No two tiles clash on a floor that repeats one (block.stet).
+- Tiles that touch in his attempts or in the dry run match each other (search.stet, dry_run.stet). How much the dry run lays is only tested.
+- An edge is called unmatched just when no tile of the set fits it, and a tile with such an edge is in no block (hints.stet).
+
+**His search**
+
+- He tries the sizes from the fewest tiles up, and the wider first of two with the same area. So the same tiles make no smaller block than the one that he calls smallest, and no wider one of its area (shape.stet, inspection.stet).
 - A size is ruled out only if no arrangement of that size repeats, and "no block" is said only if that's so of all 36 (search.stet, inspection.stet).
-- Until he has a block or has exhausted the last size, his verdict is undecided and has no score (inspection.stet).
-- Tiles that touch in his attempts or in the dry run match each other (search.stet, dry_run.stet).
-- A tile with an edge that nothing fits is in no block (hints.stet).
-- The book files each floor under its own score, and adding one never displaces another unless it needs fewer tiles (book.stet).
+- His clipboard crosses off only sizes that are ruled out, including all those before the one that he's on. It circles just the size of his find (marks.stet).
+- Until he has a block or has exhausted the last size, his verdict is undecided (inspection.stet).
+- Unless you stop him or change the tiles, he goes on until he has finished or has taken all 3,000,000 steps, and each step takes him further (search.stet, inspection.stet, game.stet). That the page's timer keeps asking for more steps is only tested, and so is which sets he finishes within a shift.
+
+**The verdict**
+
+- A find's score, which the stamp is given, is its block's number of tiles. "No block" and "undecided" have no score (inspection.stet).
+- The search or the verdict on show is about the tiles now on the workbench, whether they came from an edit, undo, redo, a link or the book. That's a rule of the one value that holds them both, so it binds any new way to change them too (game.stet).
+- Stopping him, or changing the tiles while he works, gives "undecided". A change at any other time takes the verdict away (game.stet).
+
+**The book, and links**
+
+- The book files each floor under its own score. A floor gets in just when its score is new or it needs fewer tiles than the one that's there, and no other floor changes. The best score is the highest in the book (book.stet).
+- From the saved designs, the book has for each score that they earn a floor with the fewest tiles, and has nothing that they didn't earn (book.stet). That a find is saved in the first place is only tested.
+- A design's code reads back as the same design (code.stet, design.stet). Carrying it through storage or a link is only tested.
 
 ## What's only tested
 
-- That the page draws what those rules work out: the floor, the frame, the clipboard, the score and the book.
-- That stopping him or changing a tile shows "Undecided", and that a verdict goes away when the tiles change.
-- That searches do finish, and that every score can be earned at par. Small sizes are also compared with a brute-force model.
-- Editing, undo, keys, links, saving, two tabs at once, and fitting a phone.
+- That the page draws what those rules work out: the floor, the frame, the clipboard, the score and the book. Tests read back every tile of a finished 3 × 2, 5 × 6 and 6 × 6 floor, and of all 18 pictures in a full book, and check that the drawn edges match inside and across. They check one set's dry run and attempts for clashes too.
+- That each way of changing the tiles takes the stamp and the floor off the page, or shows "Undecided".
+- That every score can be earned at par, and the book's stars and tally. Small sizes are also compared with a brute-force model.
+- Editing, which tiles undo and redo bring back, keys, links, saving, two tabs at once, and fitting a phone.
+
+## What's checked as it runs
+
+None of the rules above rests on a check at run time, and the inspector's search is proved never to panic. Elsewhere Stet keeps its usual guards, such as that an edit names a tile that's on the workbench. If one fails, that event is dropped and the page goes on.
 
 ## The code
 
@@ -56,7 +79,7 @@ It's all in site/src, with tests and styles beside the files that they belong to
 
 | Part | Files |
 |-|-|
-| Rules | tile, shape, block, search, inspection, design, code, hints, dry_run, book |
+| Rules | tile, shape, block, search, inspection, marks, design, game, code, hints, dry_run, book |
 | State | bench, visit, progress, commands, sharing |
 | Views | app, workbench, tile_card, room, report, remarks, pattern_book, help |
 | Drawings | tile_art, floor_art, portrait, props |
