@@ -1,5 +1,5 @@
 import test_tabs { BrowserTab, css, open_blank_tab, open_tab }
-import ./page_helpers { bench_code }
+import ./page_helpers { bench_code, click_edge }
 
 with test_tabs
 
@@ -40,4 +40,43 @@ test "Undo brings back one tab's tiles after another has saved its own" {
   expect bench_code(tab) == "rBRb"
   tab.press("ctrl+z")
   expect bench_code(tab) == "BRbr-BRbr"
+}
+
+type Seat = first | second
+type Move = paint | turn | link | book | undo | redo | reload
+type Session = List<(Seat, Move)> where it.size <= 12
+
+fn make_move(tab: BrowserTab, move: Move) {
+  match move {
+    :paint => click_edge(tab, "A top")
+    :turn => tab.click("Turn A")
+    :link => tab.visit("/?tiles=BRbr")
+    :book => tab.click(css("#goal-4 button"))
+    :undo => tab.press("ctrl+z")
+    :redo => tab.press("ctrl+shift+z")
+    :reload => tab.reload()
+  }
+}
+
+test "whatever two tabs do, a later visit can undo back to every design" (session: Session) {
+  set_time_limit(120s)
+  tabs = [open_unfinished_design(), open_tab("/")]
+  var made = Set<Text>()
+  made.add("BRbg-GBgr-RGrb")
+  made.add("GBgr-RGrb")
+  for (seat, move) in session {
+    make_move(tabs[Int(seat)], move)
+    made.add(bench_code(tabs[Int(seat)]))
+  }
+
+  for tab in tabs { tab.close() }
+
+  later = open_tab("/")
+  var reached = Set.of([bench_code(later)])
+  while later.is_enabled("Undo") {
+    later.click("Undo")
+    reached.add(bench_code(later))
+  }
+
+  expect reached == made
 }
