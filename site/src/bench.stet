@@ -2,17 +2,27 @@
 import storage
 import ./design { Change, Design, Tool }
 import ./game { Game }
+import ./recent { Recent }
 
 // These make stripes, which leaves the player plenty to improve on.
 const first_code = "BRbg-GBgr-RGrb"
 
-// It's read only as the page opens, so that two tabs can work on different designs.
-live saved_code = storage.slot<Text>("design", first_code)
+// Earlier versions of the page saved one design, here.
+live lone_code = storage.slot<Text>("design", first_code)
 
-pub var game = Game(Design.from_code(@saved_code.value) else first_design())
+// It's read only as the page opens, so that two tabs can work on different designs.
+live saved = storage.slot("designs", Recent { codes: [@lone_code.value] })
+
+pub var game = saved_game()
 pub var tool = Tool.brush(:blue)
 
 pub live design = @game.design
+
+fn saved_game() -> Game {
+  var earlier = @saved.value.designs()
+  latest = earlier.pop() else first_design()
+  Game(latest, earlier)
+}
 
 fn first_design() -> Design {
   Design.from_code(first_code) else panic("the first design has a bad code")
@@ -44,7 +54,10 @@ fn adopt(changed: Design) {
   if @game.adopt(changed) { save_design() }
 }
 
-fn save_design() { @saved_code.set(@design.to_code()) }
+fn save_design() {
+  latest = @design
+  @saved.change(it => it.remember(latest))
+}
 
 pub fn begin_search() { @game.begin_search() }
 

@@ -1,3 +1,4 @@
+import random
 import test_tabs { BrowserTab, css, open_blank_tab, open_tab }
 import ./page_helpers { bench_code, click_edge }
 
@@ -42,9 +43,38 @@ test "Undo brings back one tab's tiles after another has saved its own" {
   expect bench_code(tab) == "BRbr-BRbr"
 }
 
-type Seat = first | second
+test "a design that an earlier version saved is taken up, and kept" {
+  tab = open_blank_tab()
+  tab.store(:local, "design", `"GGgg-RRrr"`)
+  tab.visit("/")
+  expect bench_code(tab) == "GGgg-RRrr"
+  tab.visit("/?tiles=BRbr")
+  tab.reload()
+  tab.click("Undo")
+  expect bench_code(tab) == "GGgg-RRrr" and tab.is_disabled("Undo")
+}
+
+test "a damaged code among the saved designs spoils no others" {
+  tab = open_blank_tab()
+  tab.store(:local, "designs", `{"codes":["GGgg","","RRrr","BRb"]}`)
+  tab.visit("/")
+  expect bench_code(tab) == "RRrr"
+  tab.click("Undo")
+  expect bench_code(tab) == "GGgg" and tab.is_disabled("Undo")
+}
+
+test "a design that couldn't be saved is saved with the next, once there's room" {
+  tab = open_unfinished_design()
+  tab.set_storage_full(true)
+  tab.click("Remove A")
+  tab.set_storage_full(false)
+  tab.click(css("#goal-4 button"))
+  tab.reload()
+  tab.click("Undo")
+  expect bench_code(tab) == "RGrb"
+}
+
 type Move = paint | turn | link | book | undo | redo | reload
-type Session = List<(Seat, Move)> where it.size <= 12
 
 fn make_move(tab: BrowserTab, move: Move) {
   match move {
@@ -58,15 +88,18 @@ fn make_move(tab: BrowserTab, move: Move) {
   }
 }
 
-test "whatever two tabs do, a later visit can undo back to every design" (session: Session) {
+// A few seeds stand in for a parameter, whose 200 runs would take minutes.
+test "whatever two tabs do, a later visit can undo back to every design" {
   set_time_limit(120s)
+  var dice = random.new(each(1, 2, 3, 4))
   tabs = [open_unfinished_design(), open_tab("/")]
   var made = Set<Text>()
   made.add("BRbg-GBgr-RGrb")
   made.add("GBgr-RGrb")
-  for (seat, move) in session {
-    make_move(tabs[Int(seat)], move)
-    made.add(bench_code(tabs[Int(seat)]))
+  for _ in 0..25 {
+    tab = tabs[dice.below(tabs.size)]
+    make_move(tab, Move.all[dice.below(Move.all.size)])
+    made.add(bench_code(tab))
   }
 
   for tab in tabs { tab.close() }

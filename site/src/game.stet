@@ -11,7 +11,7 @@ pub type Phase = away | interrupted | searching(Inspection) | reported(Inspectio
 
 pub type Game {
   pub readonly design: Design,
-  pub readonly history: History<Design> = History<Design>.new(),
+  pub readonly history: History<Design>,
   pub readonly phase: Phase = :away,
 }
   // What he's searching, or has reported on, is what's on the workbench.
@@ -22,7 +22,14 @@ pub type Game {
   // He reports as soon as he has finished, or his shift is over.
   claim if @phase is :searching(inspection) { inspection.can_go_on() }
 
-pub fn Game.new(design: Design) -> Game { Game { design } }
+// Undo goes back through `earlier`, from its end.
+pub fn Game.new(design: Design, earlier: [Design]) -> Game {
+  claim result.design == design and result.phase is :away
+
+  var history = History<Design>.new()
+  for step in earlier { history.record(step) }
+  Game { design, history }
+}
 
 // The verdict that's on show, if there is one.
 pub fn Game.verdict(self) -> Verdict? {

@@ -24,7 +24,7 @@ fn shown(game: Game) -> Text {
 }
 
 test "a game agrees with a plain list of designs" (steps: List<Step>) {
-  var game = Game(design_of(:stripes))
+  var game = Game(design_of(:stripes), [])
   var samples: List<Sample> = [:stripes], at = 0, expected = "nothing"
   for step in steps {
     (was_at, was_searching) = (at, expected == "searching")
