@@ -10,8 +10,16 @@ const first_code = "BRbg-GBgr-RGrb"
 // Earlier versions of the page saved one design, here.
 live lone_code = storage.slot<Text>("design", first_code)
 
-// It's read only as the page opens, so that two tabs can work on different designs.
-live saved = storage.slot("designs", Recent { codes: [@lone_code.value] })
+// What a crash of the browser took comes back a moment after the page opens. So a tab follows
+// what's saved until it's first used, and after that two tabs can work on different designs.
+live saved = storage.slot(
+  "designs",
+  Recent { codes: [@lone_code.value] },
+  area: :unsent,
+  on.outside_change: if not @is_in_use { @game = saved_game() },
+)
+
+var is_in_use = false
 
 pub var game = saved_game()
 pub var tool = Tool.brush(:blue)
@@ -51,15 +59,20 @@ pub fn redo() {
 }
 
 fn adopt(changed: Design) {
+  @is_in_use = true
   if @game.adopt(changed) { save_design() }
 }
 
 fn save_design() {
+  @is_in_use = true
   latest = @design
   @saved.change(it => it.remember(latest))
 }
 
-pub fn begin_search() { @game.begin_search() }
+pub fn begin_search() {
+  @is_in_use = true
+  @game.begin_search()
+}
 
 pub fn continue_search(step_count: Int) { @game.continue_search(step_count) }
 

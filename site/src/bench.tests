@@ -55,9 +55,9 @@ test "a design that an earlier version saved is taken up, and kept" {
 }
 
 test "a damaged code among the saved designs spoils no others" {
-  tab = open_blank_tab()
-  tab.store(:local, "designs", `{"codes":["GGgg","","RRrr","BRb"]}`)
-  tab.visit("/")
+  tab = open_tab("/")
+  tab.store(:unsent, "designs", `{"codes":["GGgg","","RRrr","BRb"]}`)
+  tab.reload()
   expect bench_code(tab) == "RRrr"
   tab.click("Undo")
   expect bench_code(tab) == "GGgg" and tab.is_disabled("Undo")
@@ -72,6 +72,16 @@ test "a design that couldn't be saved is saved with the next, once there's room"
   tab.reload()
   tab.click("Undo")
   expect bench_code(tab) == "RGrb"
+}
+
+test "designs that come back late are shown, unless the tab is already in use" {
+  rescued = `{"codes":["GGgg","RRrr"]}`
+  (idle, linked, edited) = (open_tab("/"), open_tab("/?tiles=BRbg-GBgr-RGrb"), open_tab("/"))
+  edited.click("Remove A")
+  idle.store(:unsent, "designs", rescued)
+  expect [idle, linked, edited].map(bench_code) == ["RRrr", "BRbg-GBgr-RGrb", "GBgr-RGrb"]
+  idle.click("Undo")
+  expect bench_code(idle) == "GGgg"
 }
 
 type Move = paint | turn | link | book | undo | redo | reload

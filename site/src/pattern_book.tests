@@ -37,11 +37,11 @@ test "a stopped search saves nothing, and a repeated one is saved once" {
   tab.click("Call the inspector")
   tab.click("Stop the search")
   wait(10s)
-  expect tab.stored(:local, "book") is none
+  expect tab.stored(:unsent, "finds") is none
   call_and_wait(tab)
   call_and_wait(tab)
   expect tab.count(css("#goal-3 use[y='50']")) == 3
-  expect tab.stored(:local, "book") == `{"codes":["BRbg-GBgr-RGrb"]}`
+  expect tab.stored(:unsent, "finds") == `{"codes":["BRbg-GBgr-RGrb"]}`
 }
 
 test "two tabs that search at the same time both add to the book" {
@@ -61,6 +61,15 @@ test "a find is still shown in the book when it can't be saved" {
   tab.set_storage_full(true)
   call_and_wait(tab)
   expect tab.texts(css(".tally")) == ["1 of 18 floors, 1 star"]
+}
+
+test "new finds join those that an earlier version saved" {
+  tab = open_blank_tab()
+  tab.store(:local, "book", `{"codes":["BBrr-RRbb"]}`)
+  tab.visit("/")
+  call_and_wait(tab)
+  tab.reload()
+  expect tab.texts(css("button.leaf strong")) == ["3", "4"]
 }
 
 // The width and height of the block that each of `par_codes` makes.

@@ -9,9 +9,13 @@ import ./inspection { Finding }
 data SavedBook { codes: List<Text> = [] }
 SavedBook is Json
 
-live saved = storage.slot("book", SavedBook {})
+// Earlier versions of the page saved their finds here.
+live older = storage.slot("book", SavedBook {})
 
-pub live book = Book.from_codes(@saved.value.codes)
+// What's in `:unsent` outlasts a crash of the browser.
+live saved = storage.slot("finds", SavedBook {}, area: :unsent)
+
+pub live book = Book.from_codes(@older.value.codes + @saved.value.codes)
 
 pub fn record(finding: Finding) {
   if not @book.is_improved_by(finding) { return }
