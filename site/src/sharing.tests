@@ -1,4 +1,4 @@
-import test_tabs { open_tab }
+import test_tabs { css, open_tab }
 import ./page_helpers { bench_code }
 
 with test_tabs
@@ -32,4 +32,9 @@ test "a damaged link is reported, and changes nothing" {
   tab = open_tab("/?tiles=BBrr-RR")
   expect tab.is_visible("That link's tiles couldn't be read.")
   expect bench_code(tab) == "BRbg-GBgr-RGrb"
+}
+
+test "a link to the tiles that you already have promises no Undo" {
+  tab = open_tab("/?tiles=BRbg-GBgr-RGrb")
+  expect tab.is_disabled("Undo") and not tab.has_text(css(".toast"), "Undo")
 }
