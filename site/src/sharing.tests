@@ -38,3 +38,14 @@ test "a link to the tiles that you already have promises no Undo" {
   tab = open_tab("/?tiles=BRbg-GBgr-RGrb")
   expect tab.is_disabled("Undo") and not tab.has_text(css(".toast"), "Undo")
 }
+
+test "a link promises Undo just when that would bring back your own tiles" {
+  tab = open_tab("/")
+  tab.click("Remove A")
+  tab.visit(
+    "/?tiles={each("GBgr-RGrb", "BRbg-GBgr-RGrb", "RGrb-GBgr", "GBgr%2DRGrb", "GBgr-", "")}"
+  )
+  is_promised = tab.has_text(css(".toast"), "Undo brings back your own.")
+  tab.click("Undo")
+  expect is_promised == (bench_code(tab) == "GBgr-RGrb")
+}
