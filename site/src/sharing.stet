@@ -7,10 +7,13 @@ import ./bench
 
 task open_link {
   code = router.query("tiles") else return
-  if bench.open(code) {
-    toasts.show("These tiles came with your link. Undo brings back your own.")
-  } else {
+  own_code = bench.design.to_code()
+  if not bench.open(code) {
     toasts.show("That link's tiles couldn't be read.", kind: :error)
+  } else if code == own_code {
+    toasts.show("That link's tiles were already on your workbench.")
+  } else {
+    toasts.show("These tiles came with your link. Undo brings back your own.")
   }
 
   // Otherwise a reload would put the link's tiles over whatever had been made of them.
