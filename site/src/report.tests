@@ -1,4 +1,4 @@
-import test_tabs { css, open_tab, wait }
+import test_tabs { css, open_tab, role, wait }
 import ./helpers { endless_code }
 import ./page_helpers { build, call_and_wait, click_edge }
 
@@ -61,4 +61,10 @@ test "a double click calls him, and doesn't stop him too" {
   tab.double_click("Call the inspector")
   wait(10s)
   expect tab.texts(css(".stamp")) == ["Score 3"]
+}
+
+test "someone with only a keyboard can find out what the gold mark means" {
+  tab = open_tab("/")
+  tab.press_in("Rules and hints", "enter")
+  expect tab.has_text(role(:dialog), "not settled")
 }
