@@ -15,7 +15,7 @@ It's written in Stet, whose pages are experimental, and has been tried only in C
 2. Watch the dry run in the room, which lays your tiles loosely as you work. A `!` marks an edge that nothing fits.
 3. Call the inspector, who crosses off sizes on his clipboard until one repeats.
 
-The pattern book has a place for each of the 18 possible scores, and a star for using no more tiles than par. Share copies a link to your tiles, and Rules and hints has tricks and keys.
+The pattern book has a place for each of the 18 possible scores, and a star for using no more tiles than par. Share copies a link to your tiles, and Rules and hints has tricks, keys and the meaning of his marks.
 
 The browser keeps the book, and the last 1,000 designs that were on the workbench in any tab. The page opens with the latest, and Undo goes back through the others. Both outlast a crash of the browser. A tab shows the latest design until you first use it, and then keeps to its own.
 

@@ -4,6 +4,7 @@ import widgets/dialog
 import widgets/shortcuts
 import ./code
 import ./commands
+import ./report { MarkKey }
 import ./tile_art { TileFace }
 
 pub view HelpButton() {
@@ -22,6 +23,8 @@ pub view HelpButton() {
           </button>
         </header>
         <Rules/>
+        <h3>"His clipboard"</h3>
+        <MarkKey/>
         <h3>"Tricks of the trade"</h3>
         <div><Tricks/></div>
         <h3 class="wide-only">"Keys"</h3>

@@ -67,6 +67,22 @@
 .clipboard::before { content: ""; position: absolute; inset: -11px 35% auto; height: 17px; border-radius: 6px 6px 2px 2px; background: linear-gradient(#d5d5d2, #8d8d8a); }
 
 .clipboard li { display: grid; place-items: center; margin: 0; border-radius: 0.75rem; }
+
+.mark-key {
+  display: grid;
+  grid-template-columns: 1fr 1fr;
+  gap: 0.4rem;
+  margin: 0;
+  padding: 0.6rem;
+  border-radius: 9px;
+  background: #fffcf4;
+  color: var(--grout);
+}
+
+.mark-key div { display: flex; align-items: center; gap: 0.5rem; }
+dt { flex: 0 0 1.95rem; border-radius: 0.75rem; font-size: 0.72rem; line-height: 1.5rem; text-align: center; }
+dt, dd { margin: 0; color: inherit; }
+
 .crossed { color: #7d726b; background: linear-gradient(to top left, #0000 46%, #c0432d 48% 52%, #0000 54%); }
 .open { background: #f4d074; }
 .circled { background: #1f4f8f; color: #fff; font-weight: 700; }

@@ -58,3 +58,12 @@ view Entry(shape: Shape) {
     "{shape.width}×{shape.height}"
   </li>
 }
+
+// The tooltips say this too, but only to someone with a mouse.
+pub view MarkKey() {
+  <dl class="mark-key">
+    for mark in Mark.all {
+      <div><dt class={mark.name}>"2×3"</dt><dd>{mark.meaning}</dd></div>
+    }
+  </dl>
+}
