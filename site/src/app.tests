@@ -1,4 +1,4 @@
-import test_tabs { css, open_tab, role, wait }
+import test_tabs { BrowserTab, css, open_tab, role, wait }
 import ./helpers { endless_code }
 import ./page_helpers { bench_code, call_and_wait, click_edge }
 
@@ -57,6 +57,32 @@ test "a full rack fits a phone" {
   tab = open_tab("/?tiles={endless_code}")
   tab.resize(340, 700)
   expect not tab.overflows_horizontally(css("html"))
+}
+
+// The middle of what has the focus is in the window, and not under the button that floats there.
+fn expect_focus_in_sight(tab: BrowserTab, window_height: Int) {
+  wait(1s)
+  (focus, call) = (tab.bounding_box(css(":focus")), tab.bounding_box(css(".call")))
+  middle = focus.y + focus.height / 2.0
+  expect 0.0 <= middle <= F64(window_height)
+  if focus != call and focus.overlaps(call) {
+    expect not (call.y <= middle <= call.y + call.height)
+  }
+}
+
+test "the focus can be seen after a jump to the book" {
+  tab = open_tab("/")
+  call_and_wait(tab)
+  tab.press_in(css(".best"), "enter")
+  expect_focus_in_sight(tab, 800)
+}
+
+test "the focus isn't hidden under the call button" {
+  tab = open_tab("/?tiles={endless_code}")
+  tab.resize(1280, 560)
+  tab.press_in("Turn D", "tab")
+  expect tab.is_focused("Remove D")
+  expect_focus_in_sight(tab, 560)
 }
 
 test "random use breaks nothing" {
