@@ -85,6 +85,24 @@ test "the focus isn't hidden under the call button" {
   expect_focus_in_sight(tab, 560)
 }
 
+test "the focus is in sight at every stop from the header to the book, and on the way back" {
+  set_time_limit(120s)
+  (width, height) = each((1280, 560), (640, 360))
+  tab = open_tab("/?tiles={endless_code}")
+  tab.store(:unsent, "finds", `{"codes":["BBrr-RRbb"]}`)
+  tab.resize(width, height)
+  tab.focus(css(".best"))
+  while not tab.is_focused(css("#goal-4 button")) {
+    tab.press("tab")
+    expect_focus_in_sight(tab, height)
+  }
+
+  for key in ["enter", "tab"] {
+    tab.press(key)
+    expect_focus_in_sight(tab, height)
+  }
+}
+
 test "random use breaks nothing" {
   set_time_limit(120s)
   open_tab("/").run_random_steps(150)
