@@ -16,5 +16,8 @@
 html, body { background: light-dark(#f3ead8, #191615); }
 h2 { font-family: var(--font-heading); font-size: 1.3rem; }
 
+/* The call button floats over the rack, and mustn't hide what has the focus. */
+html:has(.rack :focus-visible) { scroll-padding-bottom: 5rem; }
+
 /* Toasts go at the top, where they don't cover the verdict. */
 .toasts { --toasts-inset: 3rem 1rem auto auto; }

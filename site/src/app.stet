@@ -17,17 +17,14 @@ const config = site.Config { base: "./" }
 view Page() {
   var listener = shortcuts.Listener()
 
-  <main
-    id="top"
-    on.keydown={if @listener.press(event, commands.list) is some(id) { commands.run(id) }}
-  >
-    <header>
+  <main on.keydown={if @listener.press(event, commands.list) is some(id) { commands.run(id) }}>
+    <header id="top" tabindex="-1">
       <hgroup>
         <h1>"Outwit the Floor Inspector"</h1>
         <p>"He hunts for the smallest block of your tiles that repeats. Make it a big one."</p>
       </hgroup>
       if progress.book.best_score() is some(best) {
-        <button class="ghost best" on.click={Window.scroll_to("book")}>
+        <button class="ghost best" on.click={commands.jump_to("book")}>
           <Icon name={icons.trophy}/>"Best {best} of 36"
         </button>
       }

@@ -30,3 +30,9 @@ pub fn call_or_stop() {
   bench.begin_search()
   Window.scroll_into_view("scene")
 }
+
+// The focus goes too, so that Tab carries on from what's on the screen.
+pub fn jump_to(id: Str) {
+  Window.focus(id)
+  Window.scroll_to(id)
+}

@@ -4,6 +4,7 @@ import ./bench
 import ./block { Block }
 import ./book { Goal, goals }
 import ./code
+import ./commands
 import ./floor_art { FloorTile, TileStock }
 import ./progress
 import ./shape { Shape, smallest_first }
@@ -12,8 +13,8 @@ import ./tile_art { tile_size }
 pub view PatternBook() {
   live stars = goals.count(goal => progress.book.has_star(goal))
 
-  <section id="book" aria-label="Pattern book">
-    <h2>
+  <section aria-label="Pattern book">
+    <h2 id="book" tabindex="-1">
       "Pattern book "
       <small class="tally">
         "{progress.book.floor_count()} of {goals.size} floors, {@stars.with_noun("star", "stars")}"
@@ -39,7 +40,7 @@ pub view PatternBook() {
 view Collected(goal: Goal, block: Block) {
   fn reopen() {
     bench.open(code.write(block.tiles))
-    Window.scroll_to("top")
+    commands.jump_to("top")
   }
 
   width = block.shape.width
