@@ -48,15 +48,21 @@ Each of these holds for every set of tiles. No proof covers what a view draws.
 
 - He tries the sizes from the fewest tiles up, and the wider first of two with the same area. So the same tiles make no smaller block than the one that he calls smallest, and no wider one of its area (shape.stet, inspection.stet).
 - A size is ruled out only if no arrangement of that size repeats, and "no block" is said only if that's so of all 36 (search.stet, inspection.stet).
-- His clipboard crosses off only sizes that are ruled out, including all those before the one that he's on. It circles just the size of his find (marks.stet).
+- His clipboard crosses off only sizes that are ruled out, including all those before the one that he's on. It circles just the size of his find, and leaves blank just those that he hasn't come to (marks.stet).
 - Until he has a block or has exhausted the last size, his verdict is undecided (inspection.stet).
-- Unless you stop him or change the tiles, he goes on until he has finished or has taken all 3,000,000 steps, and each step takes him further (search.stet, inspection.stet, game.stet). That the page's timer keeps asking for more steps is only tested, and so is which sets he finishes within a shift.
+- Unless you stop him or change the tiles, he goes on until he has finished or has taken all 3,000,000 steps, and each step takes him further. He takes no more steps at once than the page asks for (search.stet, inspection.stet, game.stet). That the page's timer keeps asking for more steps is only tested, and so is which sets he finishes within a shift.
 
 **The verdict**
 
 - A find's score, which the stamp is given, is its block's number of tiles. "No block" and "undecided" have no score (inspection.stet).
 - The search or the verdict on show is about the tiles now on the workbench, whether they came from an edit, undo, redo, a link or the book. That's a rule of the one value that holds them both, so it binds any new way to change them too (game.stet).
-- Stopping him, or changing the tiles while he works, gives "undecided". A change at any other time takes the verdict away (game.stet).
+- Stopping him, or changing the tiles while he works, gives "undecided". Stopping him leaves his clipboard as it was. A change at any other time takes the verdict away (game.stet).
+
+**Your tiles**
+
+- Painting, turning, adding or removing a tile changes no other tile (design.stet).
+- Undo takes back the latest change, and Redo restores it (game.stet). Going further back, or back past a reload, is only tested.
+- The list of recent designs drops none until 1,000 have come after it (recent.stet). That each design is put on the list, and that the list is saved, is only tested.
 
 **The book, and links**
 
@@ -69,7 +75,7 @@ Each of these holds for every set of tiles. No proof covers what a view draws.
 - That the page draws what those rules work out: the floor, the frame, the clipboard, the score and the book. Tests read back every tile of a finished 3 × 2, 5 × 6 and 6 × 6 floor, and of all 18 pictures in a full book, and check that the drawn edges match inside and across. They check one set's dry run and attempts for clashes too.
 - That each way of changing the tiles takes the stamp and the floor off the page, or shows "Undecided".
 - That every score can be earned at par, and the book's stars and tally. Small sizes are also compared with a brute-force model.
-- Editing, which tiles undo and redo bring back, keys, links, saving, two tabs at once, and fitting a phone.
+- What an edit does to its own tile, keys and the focus, links, saving, two tabs at once, and fitting a phone.
 
 ## What's checked as it runs
 

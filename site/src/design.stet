@@ -31,6 +31,17 @@ pub fn Design.can_add(self) -> Bool { @tiles.size < most_tiles }
 pub fn Design.can_remove(self) -> Bool { @tiles.size > 1 }
 
 pub fn Design.apply(edit self, change: Change) {
+  // No change harms a tile that it doesn't name.
+  spec before = old @tiles
+  claim match change {
+    :work(index, _, _) | :turn(index) => @tiles.size == before.size
+      and every other in 0..before.size { other == index or @tiles[other] == before[other] }
+    :duplicate(_) | :add =>
+      @tiles.size == min(before.size + 1, 8) and @tiles[..before.size] == before
+    :remove(index) => @tiles
+      == if before.size == 1 { before } else { before[..index] + before[index + 1..] }
+  }
+
   match change {
     :work(index, side, tool) => {
       edge = worked(@tiles[index].edge(side), tool)

@@ -21,6 +21,7 @@ pub type Game {
   }
   // He reports as soon as he has finished, or his shift is over.
   claim if @phase is :searching(inspection) { inspection.can_go_on() }
+  claim @history.max_steps == 1000
 
 // Undo goes back through `earlier`, from its end.
 pub fn Game.new(design: Design, earlier: [Design]) -> Game {
@@ -66,7 +67,8 @@ pub fn Game.adopt(edit self, design: Design) -> ignorable Bool {
 }
 
 pub fn Game.undo(edit self) -> ignorable Bool {
-  claim if result { @has_dropped_visit_of(old self) } else { @phase == old @phase }
+  claim result == (old @history).can_undo()
+  claim if result { @has_dropped_visit_of(old self) } else { identical(self, old self) }
 
   var design = copy @design
   if not @history.undo(edit design) { return false }
@@ -75,12 +77,28 @@ pub fn Game.undo(edit self) -> ignorable Bool {
 }
 
 pub fn Game.redo(edit self) -> ignorable Bool {
-  claim if result { @has_dropped_visit_of(old self) } else { @phase == old @phase }
+  claim result == (old @history).can_redo()
+  claim if result { @has_dropped_visit_of(old self) } else { identical(self, old self) }
 
   var design = copy @design
   if not @history.redo(edit design) { return false }
   @replace_design(design)
   true
+}
+
+// Whatever is put over the player's tiles, Undo brings them back, and Redo takes that Undo back.
+pub proof fn a_change_can_be_taken_back(before: Game, design: Design) {
+  require design != before.design
+  claim tiles_after_undo_and_redo(before, design) == (before.design, design)
+}
+
+spec fn tiles_after_undo_and_redo(before: Game, design: Design) -> (Design, Design) {
+  var game = copy before
+  game.adopt(design)
+  game.undo()
+  undone = game.design
+  game.redo()
+  (undone, game.design)
 }
 
 fn Game.replace_design(edit self, take design: Design) {
@@ -98,8 +116,8 @@ pub fn Game.begin_search(edit self) {
 // He reports whatever he knows by now.
 pub fn Game.stop_search(edit self) {
   claim @design == old @design
-  claim if old @phase is :searching(_) {
-    @verdict() is some(:undecided)
+  claim if old @phase is :searching(so_far) {
+    @verdict() is some(:undecided) and @phase == :reported(so_far)
   } else {
     @phase == old @phase
   }
@@ -113,8 +131,8 @@ pub fn Game.continue_search(edit self, step_count: Int) {
   claim @design == old @design
   claim if old @phase is :searching(before) {
     match @phase {
-      :searching(after) => after.steps > before.steps
-      :reported(after) => not after.can_go_on()
+      :searching(after) => before.steps < after.steps <= before.steps + step_count
+      :reported(after) => not after.can_go_on() and after.steps <= before.steps + step_count
       :away | :interrupted => false
     }
   } else {

@@ -20,6 +20,9 @@ pub fn mark_for(shape: Shape, inspection: Inspection) -> Mark {
     result == :crossed
   }
 
+  // It says nothing of a size that he hasn't come to.
+  claim (result == :untried) == comes_before(inspection.search.shape, shape)
+
   if inspection.ruled_out().has(shape) { return :crossed }
   if shape != inspection.search.shape { return :untried }
   if inspection.is_finished() { :circled } else { :open }
