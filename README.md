@@ -9,6 +9,14 @@ It's written in Stet, whose pages are experimental, and has been tried only in C
     stet prove
     stet release        # writes the site to site/dist
 
+## Questions for the owner
+
+To see an example, put `?tiles=` and its code after the page's address.
+
+1. **Should a repeat that's longer than six count as a smaller block?** Today it doesn't. `BrBR-bBbR-BrbB-bbbb-BRBB-bBBR-BBBr-brbr` is tagged "Smallest: 4 × 4" and scores 16, though a 7 × 2 of 14 tiles repeats too. He could rule out such sizes as well, or the tag could name his limit.
+2. **Should a block that repeats with a shift, like bricks, count?** Today it doesn't. `bBRR-RBbB-rrrb-BRBB-bbBb-Bbbr` scores 36, though its floor is one row of six, shifted by a tile each time. Counting that would make it a 6, and would change the pars and the hints.
+3. **Should copies of a tile be able to cost you a score?** Today he tries each copy separately. `gRrB-GRGB-gbgg-gGgr-RRgB-GbGr` scores 30, but if you copy B and C, his shift runs out and it's undecided. He could skip copies, or work until you stop him.
+
 ## How to play
 
 1. Pick a color and click an edge to paint it. Click again to flip it between a tab and a notch. The buttons under a tile turn, copy or remove it.
@@ -32,7 +40,7 @@ The brief left these open, so they were decided here:
 - A block is a rectangle of up to 6 × 6, repeated in straight rows and columns. Smaller means fewer tiles, among those rectangles, so a 7 × 2 isn't considered. Of two sizes with the same area, he tries the wider first.
 - If all 36 sizes are ruled out, there's no block and so no score. He doesn't say whether those tiles could cover a floor in some other way.
 - The dry run and his half-laid attempts aren't blocks, and are never framed or scored as one.
-- Par is the fewest tiles that a random search found for each score. It may be possible to beat it.
+- Par is the fewest tiles that are known to earn each score. A one-off search of all sets of up to five tiles found none that beats it, but that isn't proved.
 
 ## What's proved
 
@@ -40,13 +48,13 @@ Each of these holds for every set of tiles. No proof covers what a view draws.
 
 **Blocks**
 
-- A block matches inside and across its opposite sides, and every grid that does so counts as a block. No two tiles clash on a floor that repeats one (block.stet).
+- A block matches inside and across its opposite sides, and every grid of up to 6 × 6 that does so counts as a block. No two tiles clash on a floor that repeats one (block.stet).
 - Tiles that touch in his attempts or in the dry run match each other (search.stet, dry_run.stet). How much the dry run lays is only tested.
 - An edge is called unmatched just when no tile of the set fits it, and a tile with such an edge is in no block (hints.stet).
 
 **His search**
 
-- He tries the sizes from the fewest tiles up, and the wider first of two with the same area. So the same tiles make no smaller block than the one that he calls smallest, and no wider one of its area (shape.stet, inspection.stet).
+- He tries the sizes from the fewest tiles up, and the wider first of two with the same area. So within 6 × 6, the same tiles make no smaller block than the one that he calls smallest, and no wider one of its area (shape.stet, inspection.stet).
 - A size is ruled out only if no arrangement of that size repeats, and "no block" is said only if that's so of all 36 (search.stet, inspection.stet).
 - His clipboard crosses off only sizes that are ruled out, including all those before the one that he's on. It circles just the size of his find, and leaves blank just those that he hasn't come to (marks.stet).
 - Until he has a block or has exhausted the last size, his verdict is undecided (inspection.stet).

@@ -66,6 +66,12 @@ fn locks(a: Edge, b: Edge) -> Bool {
   a.glaze == b.glaze and (a.facing == :tab) == (b.facing == :notch)
 }
 
+test "a 7 × 2 is too long for his ruler, so it doesn't stop a 4 × 4 from being his smallest" {
+  tiles = tiles_of("BrBR-bBbR-BrbB-bbbb-BRBB-bBBR-BBBr-brbr")
+  expect repeats([0, 0, 0, 1, 3, 4, 7, 7, 1, 3, 4, 6, 3, 4].map(index => tiles[index]), 7, 2)
+  expect inspect(tiles).verdict().score() == 16
+}
+
 // With facings that always suit each other, generated tiles often make a block.
 fn easy_tile(glazes: [Glaze; 4]) -> Tile {
   Tile {
