@@ -95,7 +95,7 @@ It's all in site/src, with tests and styles beside the files that they belong to
 
 | Part | Files |
 |-|-|
-| Rules | tile, shape, block, search, inspection, marks, design, game, code, hints, dry_run, book |
+| Rules | tile, shape, block, search, inspection, marks, design, game, recent, code, hints, dry_run, book |
 | State | bench, visit, progress, commands, sharing |
 | Views | app, workbench, tile_card, room, report, remarks, pattern_book, help |
 | Drawings | tile_art, floor_art, portrait, props |
