@@ -1,4 +1,7 @@
+import ./helpers { par_codes }
 import ./inspection { steps_in_a_shift }
+import ./marks { Mark, mark_for }
+import ./shape { smallest_first }
 
 // Each has a different verdict, which was worked out by hand.
 table Sample | code: Str        | stamp: Str {
@@ -66,4 +69,50 @@ test "a game agrees with a plain list of designs" (steps: List<Step>) {
 
     expect game.design.to_code() == samples[at].code and shown(game) == expected
   }
+}
+
+fn begin(words: [Text]) -> Game {
+  var game = Game(Design.from_code(words.join("-")) else panic("the test has a bad code"), [])
+  game.begin_search()
+  game
+}
+
+fn steps_and_clipboard(game: Game) -> (Int, List<Mark>) {
+  :searching(inspection) | :reported(inspection) = game.phase else panic("he hasn't been called")
+  (inspection.steps, smallest_first().map(shape => mark_for(shape, inspection)))
+}
+
+// `crowded` is `plain` with copies. He keeps in step on the two, and then lays the same block from
+// the first of each copy. Returns what's on show.
+fn expect_same_visit(plain: [Text], crowded: [Text]) -> Text {
+  var expected = begin(plain), game = begin(crowded)
+  while expected.phase is :searching(_) {
+    expected.continue_search(steps_in_a_shift)
+    game.continue_search(steps_in_a_shift)
+    expect steps_and_clipboard(game) == steps_and_clipboard(expected)
+    expect shown(game) == shown(expected)
+  }
+
+  if (game.verdict(), expected.verdict()) is (some(:smallest(found)), some(:smallest(wanted))) {
+    expect found.block.tiles == game.design.tiles and found.block.shape == wanted.block.shape
+    expect found.block.cells == wanted.block.cells.filter_map(index => crowded.find(plain[index]))
+  }
+
+  shown(game)
+}
+
+test "copies of any tiles, in any places, change nothing" (set: u8, copies: [(u8, u8); 4]) {
+  set_time_limit(120s)
+
+  // Without its last tile, a set at par makes no block.
+  var plain: List<Text> = par_codes[set % par_codes.size].split('-').list().map(word => "{word}")
+  if plain.size > 1 and set / par_codes.size % 3 == 1 { plain.pop() }
+
+  var crowded = copy plain
+  for (which, place) in copies[..min(4, 8 - plain.size)] {
+    original = which % crowded.size
+    crowded.insert(original + 1 + place % (crowded.size - original), crowded[original])
+  }
+
+  _ = expect_same_visit(plain, crowded)
 }

@@ -138,3 +138,15 @@ pub proof fn score_is_never_too_high(finding: Finding, rival: Block) {
   claim finding.score() == finding.block.cells.size
   claim Verdict.smallest(finding).score() is some(stamped) and stamped <= rival.cells.size
 }
+
+// Wherever a later copy of a tile stands, he does the same work with it as without it, and says the
+// same. So it can't cost a score, however little of his shift is to spare.
+pub proof fn a_copy_changes_nothing(tiles: [Tile], at: Int, others: [Tile]) {
+  require 0 <= at < tiles.size and tiles[..at].has(tiles[at])
+  require others == tiles.without(at)
+
+  spec with_copy = inspect(tiles)
+  spec without_copy = inspect(others)
+  claim with_copy.steps == without_copy.steps and with_copy.ruled_out() == without_copy.ruled_out()
+  claim with_copy.verdict() == without_copy.verdict()
+}
