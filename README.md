@@ -15,7 +15,7 @@ To see an example, put `?tiles=` and its code after the page's address.
 
 1. **Should a repeat that's longer than six count as a smaller block?** Today it doesn't. `BrBR-bBbR-BrbB-bbbb-BRBB-bBBR-BBBr-brbr` is tagged "Smallest: 4 × 4" and scores 16, though a 7 × 2 of 14 tiles repeats too. He could rule out such sizes as well, or the tag could name his limit.
 2. **Should a block that repeats with a shift, like bricks, count?** Today it doesn't. `bBRR-RBbB-rrrb-BRBB-bbBb-Bbbr` scores 36, though its floor is one row of six, shifted by a tile each time. Counting that would make it a 6, and would change the pars and the hints.
-3. **Should copies of a tile be able to cost you a score?** Today he tries each copy separately. `gRrB-GRGB-gbgg-gGgr-RRgB-GbGr` scores 30, but if you copy B and C, his shift runs out and it's undecided. He could skip copies, or work until you stop him.
+3. **Is it all right that removing the first of two copies can still tip a set over the end of his shift?** He tries tiles in the order in which they stand, and that changes the order. `RbGB-GbGB-GbrB-RbBg-bbRB-bbrB-gGBB-RbGB` scores 25, and still does if you remove H. If you remove A instead, he'd need 3,045,610 steps, so it's undecided. What's left has no copies, and you asked that such a set keep its verdict, so "removing a copy never changes his verdict" is taken to mean a later copy. To cover the first too, he could try tiles in a fixed order, but that would change some blocks, and some verdicts near the end of his shift.
 
 ## How to play
 
@@ -33,6 +33,12 @@ The browser keeps the book, and the last 1,000 designs that were on the workbenc
 - A block is called smallest only after all smaller ones have been ruled out.
 - An unfinished search is undecided, and earns no score. That happens if you stop him, if you change a tile while he works, or if his shift of 3,000,000 steps runs out.
 - The verdict on show is about the tiles that are on the workbench.
+- Adding or removing a copy of an earlier tile never changes his verdict or your score, if you let him work to the end.
+
+Two tiles are copies when all four edges have the same color and the same tab or notch, as the tiles now face, wherever they stand.
+
+- A set with copies gets the verdict, clipboard and floor that it would get with only the first of each, however near the end of his shift. In his block, a tile has the letter of the first of its copies. The dry run may lay any of them.
+- Copies stay on the workbench, in links and in what's saved. They count toward the eight tiles, and toward a floor's tiles in the book, and so against par.
 
 The brief left these open, so they were decided here:
 
@@ -60,10 +66,17 @@ Each of these holds for every set of tiles. No proof covers what a view draws.
 - Until he has a block or has exhausted the last size, his verdict is undecided (inspection.stet).
 - Unless you stop him or change the tiles, he goes on until he has finished or has taken all 3,000,000 steps, and each step takes him further. He takes no more steps at once than the page asks for (search.stet, inspection.stet, game.stet). That the page's timer keeps asking for more steps is only tested, and so is which sets he finishes within a shift.
 
+**Copies**
+
+- He searches just the first of each tile's copies, in their order, and a set without copies as it stands (copies.stet, inspection.stet).
+- With or without a later copy, wherever it stands, he starts the same search, and in a whole shift takes the same steps, rules out the same sizes and gives the same verdict and score (inspection.stet).
+- A size that's ruled out without the copies is ruled out with them. The block on show has the tiles of the one that he found, cell for cell, and names each by the first of its copies on the workbench (block.stet, inspection.stet, game.stet).
+- The same tiles in any order get the same size and score, or "no block", if he finishes both searches. That he does finish both isn't always so: see the question above (inspection.stet).
+
 **The verdict**
 
 - A find's score, which the stamp is given, is its block's number of tiles. "No block" and "undecided" have no score (inspection.stet).
-- The search or the verdict on show is about the tiles now on the workbench, whether they came from an edit, undo, redo, a link or the book. That's a rule of the one value that holds them both, so it binds any new way to change them too (game.stet).
+- The search or the verdict on show is about the tiles now on the workbench, where the search leaves out copies, whether they came from an edit, undo, redo, a link or the book. That's a rule of the one value that holds them both, so it binds any new way to change them too (game.stet).
 - Stopping him, or changing the tiles while he works, gives "undecided". Stopping him leaves his clipboard as it was. A change at any other time takes the verdict away (game.stet).
 
 **Your tiles**
@@ -75,13 +88,14 @@ Each of these holds for every set of tiles. No proof covers what a view draws.
 **The book, and links**
 
 - The book files each floor under its own score. A floor gets in just when its score is new or it needs fewer tiles than the one that's there, and no other floor changes. The best score is the highest in the book (book.stet).
-- From the saved designs, the book has for each score that they earn a floor with the fewest tiles, and has nothing that they didn't earn (book.stet). That a find is saved in the first place is only tested.
+- From the saved designs, the book has for each score that they earn a floor with the fewest tiles, and has nothing that they didn't earn. Each floor has all of its design's tiles, copies too (book.stet). That a find is saved in the first place is only tested.
 - A design's code reads back as the same design (code.stet, design.stet). Carrying it through storage or a link is only tested.
 
 ## What's only tested
 
-- That the page draws what those rules work out: the floor, the frame, the clipboard, the score and the book. Tests read back every tile of a finished 3 × 2, 5 × 6 and 6 × 6 floor, and of all 18 pictures in a full book, and check that the drawn edges match inside and across. They check one set's dry run and attempts for clashes too.
+- That the page draws what those rules work out: the floor, the frame, the clipboard, the score and the book. Tests read back every tile of a finished 3 × 2, 5 × 6 and 6 × 6 floor, and of all 18 pictures in a full book, and check that the drawn edges match inside and across. They check one set's dry run and attempts for clashes too, with and without a copy.
 - That each way of changing the tiles takes the stamp and the floor off the page, or shows "Undecided".
+- That a game with copies keeps in step with one without, size by size, and that the frame shows the right letters. The sets are drawn at random, and two more lie just either side of the end of his shift.
 - That every score can be earned at par, and the book's stars and tally. Small sizes are also compared with a brute-force model.
 - What an edit does to its own tile, keys and the focus, links, saving, two tabs at once, and fitting a phone.
 
@@ -95,7 +109,7 @@ It's all in site/src, with tests and styles beside the files that they belong to
 
 | Part | Files |
 |-|-|
-| Rules | tile, shape, block, search, inspection, marks, design, game, recent, code, hints, dry_run, book |
+| Rules | tile, copies, shape, block, search, inspection, marks, design, game, recent, code, hints, dry_run, book |
 | State | bench, visit, progress, commands, sharing |
 | Views | app, workbench, tile_card, room, report, remarks, pattern_book, help |
 | Drawings | tile_art, floor_art, portrait, props |

@@ -39,6 +39,31 @@ pub fn Block.index_at(self, x: Int, y: Int) -> Int {
   @cells[@shape.cell_at(x, y)]
 }
 
+// The same block, made from another list of the same tiles. Each cell names the first that will do.
+pub fn Block.made_from(self, tiles: [Tile]) -> Block {
+  proved require every tile in @tiles { tiles.has(tile) }
+  claim never panics
+  claim result.tiles == tiles and result.shape == @shape
+  claim every cell, index in result.cells {
+    tiles[index] == @tiles[@cells[cell]] and not tiles[..index].has(tiles[index])
+  }
+
+  cells = @cells.map(index => tiles.find(@tiles[index]) else panic("a block's tile is missing"))
+  Block(tiles, @shape, cells)
+}
+
+// Only which tiles there are matters to a size, and not their order or how often each is listed.
+pub proof fn stays_ruled_out(tiles: [Tile], others: [Tile], shape: Shape) {
+  require every tile in others { tiles.has(tile) }
+  claim if is_ruled_out(tiles, shape) { is_ruled_out(others, shape) }
+
+  prove every cells: List<Int> {
+    if is_block(others, shape, cells) {
+      is_block(tiles, shape, cells.map(index => tiles.find(others[index]) else 0))
+    }
+  }
+}
+
 // However far a block spreads, no two tiles clash where they meet.
 pub proof fn floor_has_no_clash(block: Block, x: i32, y: i32) {
   spec here = block.tiles[block.index_at(x, y)]

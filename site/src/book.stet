@@ -38,14 +38,14 @@ pub fn Book.from_codes(codes: [Text]) -> Book {
 fn finding_for(code: Str) -> Finding? {
   claim match Design.from_code(code) {
     none => result is none
-    some(design) => match inspect(design.tiles).verdict() {
-      :smallest(finding) => result == finding
+    some(design) => match inspect(design.tiles).verdict_on(design.tiles) {
+      :smallest(finding) => result == finding and finding.block.tiles == design.tiles
       :no_block | :undecided => result is none
     }
   }
 
   design = try Design.from_code(code)
-  if inspect(design.tiles).verdict() is :smallest(finding) { finding } else { none }
+  if inspect(design.tiles).verdict_on(design.tiles) is :smallest(finding) { finding } else { none }
 }
 
 pub fn Book.floor(self, score: Int) -> Finding? {

@@ -26,3 +26,8 @@ test "of two floors with as many tiles, the first is kept" {
 test "a design that's damaged, blockless or undecided gets no page" {
   expect Book.from_codes(["36", "BBBB", endless_code]).best_score() is none
 }
+
+test "a saved design's copies count as tiles, and its block names the first of each" {
+  block = Book.from_codes(["BBrr-BBrr-RRbb-RRbb"]).floor(4)?.block else panic("it earns a 4")
+  expect block.tiles == tiles_of("BBrr-BBrr-RRbb-RRbb") and block.cells == [0, 2, 2, 0]
+}

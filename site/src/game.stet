@@ -2,6 +2,7 @@
 // change the tiles and leave him talking about the old ones.
 import extra/undo { History }
 import ./block { is_ruled_out }
+import ./copies { without_copies }
 import ./design { Design }
 import ./inspection { Inspection, Verdict }
 import ./shape { Shape }
@@ -14,10 +15,11 @@ pub type Game {
   pub readonly history: History<Design>,
   pub readonly phase: Phase = :away,
 }
-  // What he's searching, or has reported on, is what's on the workbench.
+  // What he's searching, or has reported on, is what's on the workbench, less any copies.
   claim match @phase {
     :away | :interrupted => true
-    :searching(inspection) | :reported(inspection) => inspection.search.tiles == @design.tiles
+    :searching(inspection) | :reported(inspection) =>
+      inspection.search.tiles == without_copies(@design.tiles)
   }
   // He reports as soon as he has finished, or his shift is over.
   claim if @phase is :searching(inspection) { inspection.can_go_on() }
@@ -41,12 +43,12 @@ pub fn Game.verdict(self) -> Verdict? {
 
   claim (result is none) == (@phase is :away | :searching(_))
   claim if @phase is :interrupted { result is some(:undecided) }
-  claim if @phase is :reported(inspection) { result == inspection.verdict() }
+  claim if @phase is :reported(inspection) { result == inspection.verdict_on(@design.tiles) }
 
   match @phase {
     :away | :searching(_) => none
     :interrupted => Verdict.undecided
-    :reported(inspection) => inspection.verdict()
+    :reported(inspection) => inspection.verdict_on(@design.tiles)
   }
 }
 

@@ -71,6 +71,8 @@ test "a game agrees with a plain list of designs" (steps: List<Step>) {
   }
 }
 
+fn words_of(code: Str) -> List<Text> { code.split('-').list().map(word => "{word}") }
+
 fn begin(words: [Text]) -> Game {
   var game = Game(Design.from_code(words.join("-")) else panic("the test has a bad code"), [])
   game.begin_search()
@@ -105,7 +107,7 @@ test "copies of any tiles, in any places, change nothing" (set: u8, copies: [(u8
   set_time_limit(120s)
 
   // Without its last tile, a set at par makes no block.
-  var plain: List<Text> = par_codes[set % par_codes.size].split('-').list().map(word => "{word}")
+  var plain = words_of(par_codes[set % par_codes.size])
   if plain.size > 1 and set / par_codes.size % 3 == 1 { plain.pop() }
 
   var crowded = copy plain
@@ -115,4 +117,16 @@ test "copies of any tiles, in any places, change nothing" (set: u8, copies: [(u8
   }
 
   _ = expect_same_visit(plain, crowded)
+}
+
+test "a copy tips no set over the end of his shift, either way" {
+  set_time_limit(120s)
+
+  // These are the same tiles. He needs 2,999,986 steps for the first order, and 3,001,736 for the
+  // second.
+  (code, stamp) = each(
+    ("GbGB-bbRB-RbBg-GbrB-bbrB-gGBB-RbGB", "25"),
+    ("GbGB-bbRB-gGBB-RbBg-bbrB-GbrB-RbGB", "undecided"),
+  )
+  expect expect_same_visit(words_of(code), words_of("GbGB-{code}")) == stamp
 }

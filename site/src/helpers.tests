@@ -3,8 +3,8 @@ import ./tile { Tile }
 
 pub fn tiles_of(text: Str) -> List<Tile> { code.read(text) else panic("the test has a bad code") }
 
-// These fit together in so many ways that finishing their search takes over 170 million steps.
-pub const endless_code = "gRbB-BbBB-BbBB-bbGB-BbBB-RbbB-bbGB-gbbR"
+// A full rack, with no copies, that fits together in too many ways for one shift.
+pub const endless_code = "gbBB-RgRB-bbgB-gbgB-rbGB-BbrG-GbbB-bbbb"
 
 // A design at par for each goal, in order. These are spoilers.
 pub const par_codes: List<Text> = [

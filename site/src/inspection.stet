@@ -1,5 +1,6 @@
 // The inspector's whole job: to search every shape, smallest first, and give a verdict.
-import ./block { Block, is_ruled_out }
+import ./block { Block, is_ruled_out, stays_ruled_out }
+import ./copies { a_later_copy_is_left_out, without_copies }
 import ./search { Search, progress_adds_up }
 import ./shape { Shape, comes_before, smallest_first }
 import ./tile { Tile }
@@ -31,6 +32,7 @@ pub fn Verdict.score(self) -> Int? {
   }
 }
 
+// He works on the first of each tile alone, so a copy can't cost him a step.
 pub type Inspection {
   shapes: List<Shape>,
   // How many of the shapes come before the one that's being searched.
@@ -47,11 +49,11 @@ pub type Inspection {
   claim 0 <= @steps <= steps_in_a_shift
 
 pub fn Inspection.new(tiles: [Tile]) -> Inspection {
-  claim result.search.tiles == tiles
+  claim result.search.tiles == without_copies(tiles)
   claim result.steps == 0 and result.can_go_on()
 
   shapes = smallest_first()
-  Inspection { search: Search(tiles, shapes[0]), shapes }
+  Inspection { search: Search(without_copies(tiles), shapes[0]), shapes }
 }
 
 // What he can say so far. It's undecided until the search has finished.
@@ -66,6 +68,28 @@ pub fn Inspection.verdict(self) -> Verdict {
 
   if @search.block() is some(block) { return :smallest(Finding { block }) }
   if @is_finished() { :no_block } else { :undecided }
+}
+
+// His verdict, in terms of the tiles that he was given. Its block has all of them, copies too.
+pub fn Inspection.verdict_on(self, tiles: [Tile]) -> Verdict {
+  proved require @search.tiles == without_copies(tiles)
+  claim match @verdict() {
+    :smallest(his) => result is :smallest(finding) and finding.block == his.block.made_from(tiles)
+    :no_block => result is :no_block and every shape: Shape { is_ruled_out(tiles, shape) }
+    :undecided => result is :undecided
+  }
+
+  prove every shape: Shape {
+    if is_ruled_out(@search.tiles, shape) { is_ruled_out(tiles, shape) }
+  } by {
+    stays_ruled_out(@search.tiles, tiles, shape)
+  }
+
+  match @verdict() {
+    :smallest(finding) => :smallest(Finding { block: finding.block.made_from(tiles) })
+    :no_block => :no_block
+    :undecided => :undecided
+  }
 }
 
 pub fn Inspection.is_finished(self) -> Bool {
@@ -121,7 +145,7 @@ pub fn Inspection.advance(edit self, step_count: Int) {
 pub fn inspect(tiles: [Tile]) -> Inspection {
   claim terminates
   claim never panics
-  claim result.search.tiles == tiles
+  claim result.search.tiles == without_copies(tiles)
 
   // A player who lets him work is never denied a verdict because he went home early.
   claim if result.verdict() is :undecided { result.steps == 3_000_000 }
@@ -149,4 +173,29 @@ pub proof fn a_copy_changes_nothing(tiles: [Tile], at: Int, others: [Tile]) {
   spec without_copy = inspect(others)
   claim with_copy.steps == without_copy.steps and with_copy.ruled_out() == without_copy.ruled_out()
   claim with_copy.verdict() == without_copy.verdict()
+  claim with_copy.verdict_on(tiles).score() == without_copy.verdict_on(others).score()
+
+  // The page takes his steps a few at a time, from this same start.
+  claim Inspection(tiles) == Inspection(others)
+
+  a_later_copy_is_left_out(tiles, at, others)
+}
+
+// Removing the first of two copies can change the order of the tiles, and so how long he takes. It
+// can't change what he decides, if he finishes both times.
+pub proof fn order_changes_no_decision(first: Inspection, second: Inspection) {
+  require every tile: Tile {
+    first.search.tiles.has(tile) == second.search.tiles.has(tile)
+  }
+
+  require first.is_finished() and second.is_finished()
+  claim first.verdict().score() == second.verdict().score()
+  claim first.search.shape == second.search.shape
+
+  prove every shape: Shape {
+    is_ruled_out(first.search.tiles, shape) == is_ruled_out(second.search.tiles, shape)
+  } by {
+    stays_ruled_out(first.search.tiles, second.search.tiles, shape)
+    stays_ruled_out(second.search.tiles, first.search.tiles, shape)
+  }
 }

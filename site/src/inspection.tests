@@ -89,8 +89,20 @@ test "he agrees with the slow model about small shapes" (easy: [[Glaze; 4]; 3], 
     if shape.area() <= 4 { expect not has_block(tiles, shape.width, shape.height) }
   }
 
-  if inspection.verdict() is :smallest(finding) {
+  if inspection.verdict_on(tiles) is :smallest(finding) {
     shape = finding.block.shape
     expect repeats(finding.block.cells.map(index => tiles[index]), shape.width, shape.height)
   }
+}
+
+test "a set without copies is searched in the order in which it stands, at no extra cost" {
+  expect inspect(tiles_of("GbGB-bbRB-RbBg-GbrB-bbrB-gGBB-RbGB")).steps == 2_999_986
+}
+
+// README.md puts this to the owner.
+test "removing the first of two copies reorders the tiles, which can outlast his shift" {
+  others = "GbGB-GbrB-RbBg-bbRB-bbrB-gGBB"
+  expect inspect(tiles_of("RbGB-{others}-RbGB")).verdict().score() == 25
+  expect inspect(tiles_of("RbGB-{others}")).verdict().score() == 25
+  expect inspect(tiles_of("{others}-RbGB")).verdict() is :undecided
 }

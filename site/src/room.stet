@@ -77,6 +77,7 @@ view Attempt(search: Search) {
   width = search.shape.width
 
   <g class="attempt" transform={centered(search.shape)}>
+    <TileStock set="tried" tiles={search.tiles}/>
     for cell in 0..search.shape.area() {
       <rect
         class="chalk"
@@ -89,7 +90,7 @@ view Attempt(search: Search) {
     // They're faint, since they change too quickly to be comfortable at full strength.
     <g opacity="0.45">
       for cell, index in search.laid key cell {
-        <FloorTile set="bench" index={index} x={cell % width} y={cell / width}/>
+        <FloorTile set="tried" index={index} x={cell % width} y={cell / width}/>
       }
     </g>
     <g

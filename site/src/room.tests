@@ -48,6 +48,10 @@ test "a drawn 6 × 6 matches inside and across, and fills the room" {
   expect_finished_floor("rbGB-GbbB-bbgB-BbrG-RgRB-gbBB", 6, 6)
 }
 
+test "a floor from a set with copies is drawn and lettered with the right tiles" {
+  expect_finished_floor("gRrB-GRGB-GRGB-gbgg-gbgg-gGgr-RRgB-GbGr", 5, 6)
+}
+
 fn expect_finished_floor(code: Str, width: Int, height: Int) {
   tab = open_tab("/?tiles={code}")
   call_and_wait(tab)
@@ -114,8 +118,9 @@ test "all of a 6 × 6 can be seen, on a phone and on a wide, low screen" {
 test "tiles that touch in the dry run, or in his attempts, are drawn matching" {
   set_time_limit(120s)
 
-  // This search is long enough for him to be seen with several rows down.
-  tab = open_tab("/?tiles=gRbB-gGGr-GRGB-Bbgg-gGgr-GbGg")
+  // This search is long enough for him to be seen with several rows down. With a copy in front, a
+  // tile's place in his search isn't its place on the workbench.
+  tab = open_tab("/?tiles={each("", "gRbB-")}gRbB-gGGr-GRGB-Bbgg-gGgr-GbGg")
   patch = read_drawing(tab, ".dry-run", (-6, -3), (7, 4))
   expect patch.size > 20
   expect_no_clash(patch)
