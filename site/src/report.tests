@@ -86,3 +86,13 @@ test "every tooltip that the keyboard can't reach is explained in the rules" {
     expect tab.texts(css("dialog dt.{mark} + dd")) == [tip.cut_text(": ").1 else tip]
   }
 }
+
+test "a 4 × 4 whose tiles also make a 7 × 2 is only called his smallest, up to 6 × 6" {
+  tab = open_tab("/?tiles=BrBR-bBbR-BrbB-bbbb-BRBB-bBBR-BBBr-brbr")
+  call_and_wait(tab)
+  expect tab.texts(css(".stamp")) == ["Score 16"]
+  expect tab.texts(css(".tag")) == ["His smallest: 4 × 4"]
+  expect tab.texts(css(".detail")) == [
+    "His smallest block is 4 × 4, so you score 16. Every smaller size up to 6 × 6 is ruled out.",
+  ]
+}
