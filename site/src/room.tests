@@ -2,6 +2,7 @@ import test_tabs { BrowserTab, css, open_tab, wait }
 import ./drawing_helpers {
   Drawing, expect_block, expect_no_clash, numbers_in, read_drawing, tile_at,
 }
+import ./helpers { par_codes }
 import ./page_helpers { build, call_and_wait, click_edge }
 
 with test_tabs
@@ -109,10 +110,45 @@ test "all of a 6 × 6 can be seen, on a phone and on a wide, low screen" {
   expect tab.texts(css(".stamp")) == ["Score 36"]
   for (width, height) in [(340, 700), (1920, 500)] {
     tab.resize(width, height)
-    (floor, frame) = (tab.bounding_box(css(".floor")), tab.bounding_box(css(".frame")))
-    expect floor.x <= frame.x and frame.x + frame.width <= floor.x + floor.width
-    expect floor.y <= frame.y and frame.y + frame.height <= floor.y + floor.height
+    expect_inside(tab, ".frame", ".floor")
   }
+}
+
+test "at every score, the tag calls the block his smallest, and his report gives the limit" {
+  set_time_limit(120s)
+  tab = open_tab("/?tiles={each(par_codes)}")
+  call_and_wait(tab)
+  [width, height] = ["width", "height"]
+      .flat_map(name => numbers_in(tab, ".frame", name))
+      .map(length => length / 100)
+    else panic("an odd frame")
+  assurance = if width * height == 1 {
+    "No block is smaller than that."
+  } else {
+    "Every smaller size up to 6 × 6 is ruled out."
+  }
+
+  expect tab.texts(css(".tag")) == ["His smallest: {width} × {height}"]
+  expect tab.texts(css(".detail"))
+    == ["His smallest block is {width} × {height}, so you score {width * height}. {assurance}"]
+}
+
+test "the tag's words fit inside it, and it fits in the room, on a phone too" {
+  set_time_limit(120s)
+  code = each("RbrB", "BrBR-bBbR-BrbB-bbbb-BRBB-bBBR-BBBr-brbr", "bBRR-RBbB-rrrb-BRBB-bbBb-Bbbr")
+  tab = open_tab("/?tiles={code}")
+  call_and_wait(tab)
+  for (width, height) in [(340, 700), (1280, 800)] {
+    tab.resize(width, height)
+    expect_inside(tab, ".tag text", ".tag rect")
+    expect_inside(tab, ".tag rect", ".floor")
+  }
+}
+
+fn expect_inside(tab: BrowserTab, inner_selector: Str, outer_selector: Str) {
+  (inner, outer) = (tab.bounding_box(css(inner_selector)), tab.bounding_box(css(outer_selector)))
+  expect outer.x <= inner.x and inner.x + inner.width <= outer.x + outer.width
+  expect outer.y <= inner.y and inner.y + inner.height <= outer.y + outer.height
 }
 
 test "tiles that touch in the dry run, or in his attempts, are drawn matching" {
