@@ -13,9 +13,8 @@ It's written in Stet, whose pages are experimental, and has been tried only in C
 
 To see an example, put `?tiles=` and its code after the page's address.
 
-1. **Should a repeat that's longer than six count as a smaller block?** Today it doesn't. `BrBR-bBbR-BrbB-bbbb-BRBB-bBBR-BBBr-brbr` is tagged "Smallest: 4 × 4" and scores 16, though a 7 × 2 of 14 tiles repeats too. He could rule out such sizes as well, or the tag could name his limit.
-2. **Should a block that repeats with a shift, like bricks, count?** Today it doesn't. `bBRR-RBbB-rrrb-BRBB-bbBb-Bbbr` scores 36, though its floor is one row of six, shifted by a tile each time. Counting that would make it a 6, and would change the pars and the hints.
-3. **Is it all right that removing the first of two copies can still tip a set over the end of his shift?** He tries tiles in the order in which they stand, and that changes the order. `RbGB-GbGB-GbrB-RbBg-bbRB-bbrB-gGBB-RbGB` scores 25, and still does if you remove H. If you remove A instead, he'd need 3,045,610 steps, so it's undecided. What's left has no copies, and you asked that such a set keep its verdict, so "removing a copy never changes his verdict" is taken to mean a later copy. To cover the first too, he could try tiles in a fixed order, but that would change some blocks, and some verdicts near the end of his shift.
+1. **Should a block that repeats with a shift, like bricks, count?** Today it doesn't. `bBRR-RBbB-rrrb-BRBB-bbBb-Bbbr` scores 36, though its floor is one row of six, shifted by a tile each time. Counting that would make it a 6, and would change the pars and the hints.
+2. **Is it all right that removing the first of two copies can still tip a set over the end of his shift?** He tries tiles in the order in which they stand, and that changes the order. `RbGB-GbGB-GbrB-RbBg-bbRB-bbrB-gGBB-RbGB` scores 25, and still does if you remove H. If you remove A instead, he'd need 3,045,610 steps, so it's undecided. What's left has no copies, and you asked that such a set keep its verdict, so "removing a copy never changes his verdict" is taken to mean a later copy. To cover the first too, he could try tiles in a fixed order, but that would change some blocks, and some verdicts near the end of his shift.
 
 ## How to play
 
@@ -30,7 +29,8 @@ The browser keeps the book, and the last 1,000 designs that were on the workbenc
 ## The rules that it keeps
 
 - Every block shown matches along all its inner edges and across its opposite sides.
-- A block is called smallest only after all smaller ones have been ruled out.
+- A block is called his smallest only after every smaller size up to 6 × 6 has been ruled out, for all the tiles on the workbench.
+- A repeat with a side longer than six doesn't count, even if it has fewer tiles, as a 7 × 2 has beside a 4 × 4. So the tag says "His smallest", and his report names the limit, except of a 1 × 1.
 - An unfinished search is undecided, and earns no score. That happens if you stop him, if you change a tile while he works, or if his shift of 3,000,000 steps runs out.
 - The verdict on show is about the tiles that are on the workbench.
 - Adding or removing a copy of an earlier tile never changes his verdict or your score, if you let him work to the end.
@@ -43,7 +43,7 @@ Two tiles are copies when all four edges have the same color and the same tab or
 The brief left these open, so they were decided here:
 
 - "Which way each faces" could mean an edge or a tile, and the player fixes both. Two edges match when a tab meets a notch of its color. The inspector never turns a tile, but may repeat it or leave it out.
-- A block is a rectangle of up to 6 × 6, repeated in straight rows and columns. Smaller means fewer tiles, among those rectangles, so a 7 × 2 isn't considered. Of two sizes with the same area, he tries the wider first.
+- A block is a rectangle of up to 6 × 6, repeated in straight rows and columns. Smaller means fewer tiles. Of two sizes with the same area, he tries the wider first.
 - If all 36 sizes are ruled out, there's no block and so no score. He doesn't say whether those tiles could cover a floor in some other way.
 - The dry run and his half-laid attempts aren't blocks, and are never framed or scored as one.
 - Par is the fewest tiles that are known to earn each score. A one-off search of all sets of up to five tiles found none that beats it, but that isn't proved.
@@ -94,6 +94,7 @@ Each of these holds for every set of tiles. No proof covers what a view draws.
 ## What's only tested
 
 - That the page draws what those rules work out: the floor, the frame, the clipboard, the score and the book. Tests read back every tile of a finished 3 × 2, 5 × 6 and 6 × 6 floor, and of all 18 pictures in a full book, and check that the drawn edges match inside and across. They check one set's dry run and attempts for clashes too, with and without a copy.
+- The words of the tag and of his report at every score, and that the tag's words fit inside it.
 - That each way of changing the tiles takes the stamp and the floor off the page, or shows "Undecided".
 - That a game with copies keeps in step with one without, size by size, and that the frame shows the right letters. The sets are drawn at random, and two more lie just either side of the end of his shift.
 - That every score can be earned at par, and the book's stars and tally. Small sizes are also compared with a brute-force model.

@@ -39,7 +39,7 @@ test "following the hint about stripes triples the first score" {
 test "following the hint about two rhythms scores 12" {
   tab = open_tab("/?tiles=BRrb-BBrr-RrbB-RgbR-RbbG")
   call_and_wait(tab)
-  expect tab.texts(css(".tag")) == ["Smallest: 6 × 2"]
+  expect tab.texts(css(".tag")) == ["His smallest: 6 × 2"]
 }
 
 // A browser that's killed loses its latest writes to `:local`, and here they're all recent.

@@ -54,7 +54,7 @@ fn appraise(finding: Finding) -> Remark {
   assurance = if finding.score() == 1 {
     "No block is smaller than that."
   } else {
-    "Every smaller size on his list is ruled out."
+    "Every smaller size up to 6 × 6 is ruled out."
   }
 
   Remark {

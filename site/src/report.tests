@@ -10,7 +10,7 @@ test "a find is scored by its area, and all before it is crossed off" {
   call_and_wait(tab)
   expect tab.texts(css(".stamp")) == ["Score 6"]
   expect tab.texts(css(".detail"))
-    == ["His smallest block is 3 × 2, so you score 6. Every smaller size on his list is ruled out."]
+    == ["His smallest block is 3 × 2, so you score 6. Every smaller size up to 6 × 6 is ruled out."]
   expect tab.texts(css(".circled")) == ["3×2"]
   expect tab.bounding_box(css(".circled")).x == tab.bounding_box(css("li", text: "3×1")).x
   expect tab.texts(css(".crossed")).join(" ") == "1×1 2×1 1×2 3×1 1×3 4×1 2×2 1×4 5×1 1×5 6×1"

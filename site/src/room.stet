@@ -100,7 +100,7 @@ view Attempt(search: Search) {
       <path d="M50 50 L115 115"/>
       <circle r="68"/>
     </g>
-    <Tag shape={search.shape} words="Trying"/>
+    <Tag shape={search.shape} words="Trying" width={320}/>
   </g>
 }
 
@@ -154,12 +154,12 @@ view Frame(block: Block) {
   for cell, index in block.cells key cell {
     <FloorLetter index={index} x={cell % width} y={cell / width}/>
   }
-  <Tag shape={block.shape} words="Smallest:"/>
+  <Tag shape={block.shape} words="His smallest:" width={460}/>
 }
 
-view Tag(shape: Shape, words: Str) {
+view Tag(shape: Shape, words: Str, width: Int) {
   <g class="tag" transform="translate({shape.width * tile_size / 2} -62)">
-    <rect x="-160" y="-34" width="320" height="68" rx="34"/>
+    <rect x={-width / 2} y="-34" width={width} height="68" rx="34"/>
     <text y="13">"{words} {shape.label()}"</text>
   </g>
 }

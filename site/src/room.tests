@@ -23,7 +23,7 @@ fn floor_row(tab: BrowserTab, y: Int, from: Int, to: Int) -> Text {
 test "his find is framed, and repeats from wall to wall" {
   tab = open_tab("/")
   call_and_wait(tab)
-  expect tab.texts(css(".tag")) == ["Smallest: 3 × 1"]
+  expect tab.texts(css(".tag")) == ["His smallest: 3 × 1"]
   expect tab.texts(css(".finished .letter")) == ["A", "B", "C"]
   expect tab.count(css(".frame[width='300'][height='100']")) == 1
   expect floor_row(tab, -5, -9, 12) == "ABC".repeat(7)
@@ -57,7 +57,7 @@ fn expect_finished_floor(code: Str, width: Int, height: Int) {
   tab = open_tab("/?tiles={code}")
   call_and_wait(tab)
   expect tab.texts(css(".stamp")) == ["Score {width * height}"]
-  expect tab.texts(css(".tag")) == ["Smallest: {width} × {height}"]
+  expect tab.texts(css(".tag")) == ["His smallest: {width} × {height}"]
   expect tab.texts(css(".circled")) == ["{width}×{height}"]
   expect ["x", "y", "width", "height"].flat_map(name => numbers_in(tab, ".frame", name))
     == [width * 100, height * 100]
@@ -142,6 +142,10 @@ test "the tag's words fit inside it, and it fits in the room, on a phone too" {
     tab.resize(width, height)
     expect_inside(tab, ".tag text", ".tag rect")
     expect_inside(tab, ".tag rect", ".floor")
+
+    // The words keep clear of its round ends.
+    (words, tag) = (tab.bounding_box(css(".tag text")), tab.bounding_box(css(".tag rect")))
+    expect words.width + tag.height <= tag.width
   }
 }
 
