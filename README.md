@@ -9,12 +9,11 @@ It's written in Stet, whose pages are experimental, and has been tried only in C
     stet prove
     stet release        # writes the site to site/dist
 
-## Questions for the owner
+## A question for the owner
 
-To see an example, put `?tiles=` and its code after the page's address.
+To see the example, put `?tiles=` and its code after the page's address.
 
-1. **Should a block that repeats with a shift, like bricks, count?** Today it doesn't. `bBRR-RBbB-rrrb-BRBB-bbBb-Bbbr` scores 36, though its floor is one row of six, shifted by a tile each time. Counting that would make it a 6, and would change the pars and the hints.
-2. **Is it all right that removing the first of two copies can still tip a set over the end of his shift?** He tries tiles in the order in which they stand, and that changes the order. `RbGB-GbGB-GbrB-RbBg-bbRB-bbrB-gGBB-RbGB` scores 25, and still does if you remove H. If you remove A instead, he'd need 3,045,610 steps, so it's undecided. What's left has no copies, and you asked that such a set keep its verdict, so "removing a copy never changes his verdict" is taken to mean a later copy. To cover the first too, he could try tiles in a fixed order, but that would change some blocks, and some verdicts near the end of his shift.
+**Is it all right that removing the first of two copies can still tip a set over the end of his shift?** He tries tiles in the order in which they stand, and that changes the order. `RbGB-GbGB-GbrB-RbBg-bbRB-bbrB-gGBB-RbGB` scores 25, and still does if you remove H. If you remove A instead, he'd need 3,045,610 steps, so it's undecided. What's left has no copies, and you asked that such a set keep its verdict, so "removing a copy never changes his verdict" is taken to mean a later copy. To cover the first too, he could try tiles in a fixed order, but that would change some blocks, and some verdicts near the end of his shift.
 
 ## How to play
 
@@ -31,6 +30,7 @@ The browser keeps the book, and the last 1,000 designs that were on the workbenc
 - Every block shown matches along all its inner edges and across its opposite sides.
 - A block is called his smallest only after every smaller size up to 6 × 6 has been ruled out, for all the tiles on the workbench.
 - A repeat with a side longer than six doesn't count, even if it has fewer tiles, as a 7 × 2 has beside a 4 × 4. So the tag says "His smallest", and his report names the limit, except of a 1 × 1.
+- A block repeats in straight rows and columns. A shifted repeat, like bricks, doesn't count.
 - An unfinished search is undecided, and earns no score. That happens if you stop him, if you change a tile while he works, or if his shift of 3,000,000 steps runs out.
 - The verdict on show is about the tiles that are on the workbench.
 - Adding or removing a copy of an earlier tile never changes his verdict or your score, if you let him work to the end.
@@ -43,7 +43,7 @@ Two tiles are copies when all four edges have the same color and the same tab or
 The brief left these open, so they were decided here:
 
 - "Which way each faces" could mean an edge or a tile, and the player fixes both. Two edges match when a tab meets a notch of its color. The inspector never turns a tile, but may repeat it or leave it out.
-- A block is a rectangle of up to 6 × 6, repeated in straight rows and columns. Smaller means fewer tiles. Of two sizes with the same area, he tries the wider first.
+- A block is a rectangle of up to 6 × 6. Smaller means fewer tiles. Of two sizes with the same area, he tries the wider first.
 - If all 36 sizes are ruled out, there's no block and so no score. He doesn't say whether those tiles could cover a floor in some other way.
 - The dry run and his half-laid attempts aren't blocks, and are never framed or scored as one.
 - Par is the fewest tiles that are known to earn each score. A one-off search of all sets of up to five tiles found none that beats it, but that isn't proved.

@@ -42,6 +42,18 @@ test "following the hint about two rhythms scores 12" {
   expect tab.texts(css(".tag")) == ["His smallest: 6 × 2"]
 }
 
+test "the rules say that a shifted repeat doesn't count, so a shifted row of six scores 36" {
+  tab = open_tab("/?tiles=bBRR-RBbB-rrrb-BRBB-bbBb-Bbbr")
+  call_and_wait(tab)
+  expect tab.texts(css(".tag")) == ["His smallest: 6 × 6"]
+  expect tab.texts(css(".stamp")) == ["Score 36"] and tab.count(css("#goal-36 .star")) == 1
+  tab.click("Rules and hints")
+  expect tab.has_text(
+    role(:dialog),
+    "A block repeats in straight rows and columns. He counts neither a shifted repeat, like bricks, nor one with a side longer than six.",
+  )
+}
+
 // A browser that's killed loses its latest writes to `:local`, and here they're all recent.
 test "a find and a design outlast a crash of the browser" {
   tab = open_tab("/")

@@ -49,7 +49,10 @@ view Rules() {
       "He wants a block, up to 6 × 6, that matches inside and across its opposite sides, so that it can repeat forever."
     </li>
     <li>
-      "You score the area of the smallest one. If there's none, or he doesn't finish, there's no score."
+      "A block repeats in straight rows and columns. He counts neither a shifted repeat, like bricks, nor one with a side longer than six."
+    </li>
+    <li>
+      "You score the area of his smallest block. If there's none, or he doesn't finish, there's no score."
     </li>
   </ol>
 }
