@@ -23,7 +23,7 @@ To see the example, put `?tiles=` and its code after the page's address.
 
 The pattern book has a place for each of the 18 possible scores, and a star for using no more tiles than par. Share copies a link to your tiles, and Rules and hints has tricks, keys and the meaning of his marks.
 
-The browser keeps the book, and the last 1,000 designs that were on the workbench in any tab. The page opens with the latest, and Undo goes back through the others. Both outlast a crash of the browser. A tab shows the latest design until you first use it, and then keeps to its own.
+The browser keeps the book, and the last 1,000 designs that were on the workbench in any tab. The page opens with the latest, and Undo goes back through the others. Both outlast a crash of the browser. A tab shows the latest design until you first use it, and then keeps to its own. If two tabs save within a few milliseconds of each other, one of the saves may be lost.
 
 ## The rules that it keeps
 
