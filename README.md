@@ -29,7 +29,7 @@ The browser keeps the book, and the last 1,000 designs that were on the workbenc
 
 - Every block shown matches along all its inner edges and across its opposite sides.
 - A block is called his smallest only after every smaller size up to 6 × 6 has been ruled out, for all the tiles on the workbench.
-- A repeat with a side longer than six doesn't count, even if it has fewer tiles, as a 7 × 2 has beside a 4 × 4. So the tag says "His smallest", and his report names the limit, except of a 1 × 1.
+- A repeat with a side longer than six doesn't count, even if it has fewer tiles, as a 7 × 2 has beside a 4 × 4. So the tag says "His smallest", and his report names the limit, unless the block is 1 × 1.
 - A block repeats in straight rows and columns. A shifted repeat, like bricks, doesn't count.
 - An unfinished search is undecided, and earns no score. That happens if you stop him, if you change a tile while he works, or if his shift of 3,000,000 steps runs out.
 - The verdict on show is about the tiles that are on the workbench.
@@ -71,12 +71,12 @@ Each of these holds for every set of tiles. No proof covers what a view draws.
 - He searches just the first of each tile's copies, in their order, and a set without copies as it stands (copies.stet, inspection.stet).
 - With or without a later copy, wherever it stands, he starts the same search, and in a whole shift takes the same steps, rules out the same sizes and gives the same verdict and score (inspection.stet).
 - A size that's ruled out without the copies is ruled out with them. The block on show has the tiles of the one that he found, cell for cell, and names each by the first of its copies on the workbench (block.stet, inspection.stet, game.stet).
-- The same tiles in any order get the same size and score, or "no block", if he finishes both searches. That he does finish both isn't always so: see the question above (inspection.stet).
+- The same tiles in any order get the same size and score, or "no block", if he finishes both searches. He may finish only one, as in the question above (inspection.stet).
 
 **The verdict**
 
 - A find's score, which the stamp is given, is its block's number of tiles. "No block" and "undecided" have no score (inspection.stet).
-- The search or the verdict on show is about the tiles now on the workbench, where the search leaves out copies, whether they came from an edit, undo, redo, a link or the book. That's a rule of the one value that holds them both, so it binds any new way to change them too (game.stet).
+- The search or the verdict on show is about the tiles now on the workbench, whether they came from an edit, undo, redo, a link or the book. The search leaves out just their copies. This is a rule of the one value that holds them both, so it binds any new way to change them too (game.stet).
 - Stopping him, or changing the tiles while he works, gives "undecided". Stopping him leaves his clipboard as it was. A change at any other time takes the verdict away (game.stet).
 
 **Your tiles**
