@@ -9,12 +9,6 @@ It's written in Stet, whose pages are experimental, and has been tried only in C
     stet prove
     stet release        # writes the site to site/dist
 
-## A question for the owner
-
-To see the example, put `?tiles=` and its code after the page's address.
-
-**Is it all right that removing the first of two copies can still tip a set over the end of his shift?** He tries tiles in the order in which they stand, and that changes the order. `RbGB-GbGB-GbrB-RbBg-bbRB-bbrB-gGBB-RbGB` scores 25, and still does if you remove H. If you remove A instead, he'd need 3,045,610 steps, so it's undecided. What's left has no copies, and you asked that such a set keep its verdict, so "removing a copy never changes his verdict" is taken to mean a later copy. To cover the first too, he could try tiles in a fixed order, but that would change some blocks, and some verdicts near the end of his shift.
-
 ## How to play
 
 1. Pick a color and click an edge to paint it. Click again to flip it between a tab and a notch. The buttons under a tile turn, copy or remove it.
@@ -39,6 +33,7 @@ Two tiles are copies when all four edges have the same color and the same tab or
 
 - A set with copies gets the verdict, clipboard and floor that it would get with only the first of each, however near the end of his shift. In his block, a tile has the letter of the first of its copies. The dry run may lay any of them.
 - Copies stay on the workbench, in links and in what's saved. They count toward the eight tiles, and toward a floor's tiles in the book, and so against par.
+- There's one limit. Removing the *first* of two copies changes the order in which he tries the tiles, and that can tip a set over the end of his shift. `?tiles=RbGB-GbGB-GbrB-RbBg-bbRB-bbrB-gGBB-RbGB` scores 25, and still does without H. Without A he'd need 3,045,610 steps, so it's undecided.
 
 The brief left these open, so they were decided here:
 
@@ -71,7 +66,7 @@ Each of these holds for every set of tiles. No proof covers what a view draws.
 - He searches just the first of each tile's copies, in their order, and a set without copies as it stands (copies.stet, inspection.stet).
 - With or without a later copy, wherever it stands, he starts the same search, and in a whole shift takes the same steps, rules out the same sizes and gives the same verdict and score (inspection.stet).
 - A size that's ruled out without the copies is ruled out with them. The block on show has the tiles of the one that he found, cell for cell, and names each by the first of its copies on the workbench (block.stet, inspection.stet, game.stet).
-- The same tiles in any order get the same size and score, or "no block", if he finishes both searches. He may finish only one, as in the question above (inspection.stet).
+- The same tiles in any order get the same size and score, or "no block", if he finishes both searches. He may finish only one, as in the limit above (inspection.stet).
 
 **The verdict**
 
