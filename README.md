@@ -15,9 +15,11 @@ It's written in Stet, whose pages are experimental, and has been tried only in C
 2. Watch the dry run in the room, which lays your tiles loosely as you work. A `!` marks an edge that nothing fits.
 3. Call the inspector, who crosses off sizes on his clipboard until one repeats.
 
-The pattern book has a place for each of the 18 possible scores, and a star for using no more tiles than par. Share copies a link to your tiles, and Rules and hints has tricks, keys and the meaning of his marks.
+To aim at a floor of your own, switch the room to My plan. Pick a tile there and click cells to lay it, or pick Empty to clear them. In the grid, the arrow keys move, 1 to 8 lay A to H, and Delete empties a cell. Mend the clashes by hand, or fill every cell and press Fit my tiles.
 
-The browser keeps the book, and the last 1,000 designs that were on the workbench in any tab. The page opens with the latest, and Undo goes back through the others. Both outlast a crash of the browser. A tab shows the latest design until you first use it, and then keeps to its own. If two tabs save within a few milliseconds of each other, one of the saves may be lost.
+The pattern book has a place for each of the 18 possible scores, and a star for using no more tiles than par. Share copies a link to your tiles and plan, and Rules and hints has tricks, keys and the meaning of his marks.
+
+The browser keeps the book, and the last 1,000 designs that were on the workbench in any tab. A design is the tiles and the plan together, so a change to either counts as one. The page opens with the latest, and Undo goes back through the others. Both outlast a crash of the browser. A tab shows the latest design until you first use it, and then keeps to its own. If two tabs save within a few milliseconds of each other, one of the saves may be lost.
 
 ## The rules that it keeps
 
@@ -28,6 +30,9 @@ The browser keeps the book, and the last 1,000 designs that were on the workbenc
 - An unfinished search is undecided, and earns no score. That happens if you stop him, if you change a tile while he works, or if his shift of 3,000,000 steps runs out.
 - The verdict on show is about the tiles that are on the workbench.
 - Adding or removing a copy of an earlier tile never changes his verdict or your score, if you let him work to the end.
+- A plan is said to repeat just when it's full and every joint matches, across its opposite sides too. After Fit my tiles, it repeats.
+- Only his finished search earns a score, and the plan never affects it.
+- One Undo brings back your tiles and plan as they were.
 
 Two tiles are copies when all four edges have the same color and the same tab or notch, as the tiles now face, wherever they stand.
 
@@ -42,6 +47,25 @@ The brief left these open, so they were decided here:
 - If all 36 sizes are ruled out, there's no block and so no score. He doesn't say whether those tiles could cover a floor in some other way.
 - The dry run and his half-laid attempts aren't blocks, and are never framed or scored as one.
 - Par is the fewest tiles that are known to earn each score. A one-off search of all sets of up to five tiles found none that beats it, but that isn't proved.
+
+## Plans
+
+- A plan is a grid from 1 × 1 to 6 × 6, at first an empty 3 × 3. Resizing keeps the top left cells, and new cells are empty.
+- A cell follows its own workbench tile, even a copy. Painting or turning a tile changes all its cells. Removing it empties them, and other cells keep their tiles under their new letters.
+- Each cell has a joint at its right and one below, wrapping round to the opposite side, even onto itself. A joint of two laid cells that don't match is a clash. It's marked with a cross, at both ends if it wraps, and counted once.
+- Fit my tiles needs a full plan, and repaints just the tiles that are in it. Edges that joints tie together, directly or through others, form a group. Reading the cells row by row, each new group's right edges become the next of blue tab, red tab, gold tab, blue notch, red notch and gold notch, starting over after six, and its left edges get the match. Bottom and top edges go the same way, from blue tab again. It does this even to a plan that already repeats.
+- He ignores the plan, and may find a smaller block. A plan is never framed, spread or scored as his block.
+- Calling him switches the room to the floor. Switching the room, or changing only the plan, even by Undo, neither interrupts him nor takes his verdict away. A fit that changes a tile is a change of tiles.
+- Undo and Redo cover the tiles and the plan in one history. A fit is one step, as is a removal with its emptied cells, and what changes nothing is no step. Designs that were saved before there were plans have an empty 3 × 3.
+- Share adds a plan that has any tile, as in `?tiles=BRbg-GBgr-RGrb&plan=ABx-BAx`: rows from the top, with x for empty. A link without one opens an empty 3 × 3. A plan with uneven rows, a side outside 1 to 6 or a letter with no tile gets the whole link refused.
+- Opening a floor from the book also puts its block in the plan.
+
+The ticket left these open, so they were decided here:
+
+- A link with a plan opens with the room on My plan. Otherwise the page opens on the floor, and only you or a call switch the room: not the book, Undo or the end of his search.
+- An empty plan's size is saved, though a link doesn't carry it.
+- A link with a plan and no tiles is refused.
+- Digits lay tiles, and letters don't, since B, F and G already pick up tools.
 
 ## What's proved
 
