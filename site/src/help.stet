@@ -5,6 +5,7 @@ import widgets/shortcuts
 import ./code
 import ./commands
 import ./report { MarkKey }
+import ./shape { largest }
 import ./tile_art { TileFace }
 
 pub view HelpButton() {
@@ -46,7 +47,7 @@ view Rules() {
       "The inspector may use each tile as often as he likes, or leave it out. Only you may turn one."
     </li>
     <li>
-      "He wants a block, up to 6 × 6, that matches inside and across its opposite sides, so that it can repeat forever."
+      "He wants a block, up to {largest.label()}, that matches inside and across its opposite sides, so that it can repeat forever."
     </li>
     <li>
       "A block repeats in straight rows and columns. He counts neither a shifted repeat, like bricks, nor one with a side longer than six."

@@ -1,6 +1,7 @@
 // What the inspector says, and how he feels about it.
 import ./game { Phase }
 import ./inspection { Finding, Inspection, steps_in_a_shift }
+import ./shape { largest }
 
 pub type Mood = stern | peering | smug | wary | rattled | outwitted | weary
 
@@ -34,7 +35,7 @@ fn report_on(inspection: Inspection) -> Remark {
     :no_block => Remark {
       mood: :wary,
       quip: "I don't pass what I can't measure.",
-      detail: "No block up to 6 × 6 repeats, so there's nothing to score. Either these tiles can't cover a floor, or their pattern is too long for his ruler.",
+      detail: "No block up to {largest.label()} repeats, so there's nothing to score. Either these tiles can't cover a floor, or their pattern is too long for his ruler.",
     }
     :undecided if inspection.can_go_on() =>
       undecided("I hadn't finished!", "You stopped him {progress}.")
@@ -54,7 +55,7 @@ fn appraise(finding: Finding) -> Remark {
   assurance = if finding.score() == 1 {
     "No block is smaller than that."
   } else {
-    "Every smaller size up to 6 × 6 is ruled out."
+    "Every smaller size up to {largest.label()} is ruled out."
   }
 
   Remark {

@@ -8,9 +8,12 @@ pub type Length = Int where 1 <= it <= longest_side
 // A shape's cells are numbered from 0, in reading order.
 pub data Shape { width: Length, height: Length }
 
+pub const largest = Shape { width: longest_side, height: longest_side }
+
 pub fn Shape.area(self) -> Int { @width * @height }
 
-pub fn Shape.label(self) -> Text { "{@width} × {@height}" }
+// Its spaces don't break, so that a size is never split across two lines.
+pub fn Shape.label(self) -> Text { "{@width}\u{a0}×\u{a0}{@height}" }
 
 // The cell that lands on (x, y) when the shape is repeated in every direction from (0, 0).
 pub fn Shape.cell_at(self, x: Int, y: Int) -> Int {
