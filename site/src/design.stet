@@ -1,5 +1,8 @@
-// The player's set of tiles, and the changes that they can make to it.
+// The player's tiles and plan, and the changes that they can make to them.
 import ./code
+import ./plan { Plan }
+import ./plan_code
+import ./shape { Shape }
 import ./tile { Edge, Glaze, Side, Tile }
 
 pub const most_tiles = 8
@@ -7,17 +10,43 @@ pub const most_tiles = 8
 pub type Tool = brush(Glaze) | flip
 
 // Each change names a tile by its position.
-pub type Change = work(Int, Side, Tool) | turn(Int) | duplicate(Int) | remove(Int) | add
+pub type Change =
+  | work(Int, Side, Tool)
+  | turn(Int)
+  | duplicate(Int)
+  | remove(Int)
+  | add
+  | lay(cell: Int, index: Int?)
+  | resize(Shape)
 
-pub type Design { pub readonly tiles: List<Tile> }
+pub type Design { pub readonly tiles: List<Tile>, pub readonly plan: Plan }
   claim 1 <= @tiles.size <= most_tiles
+  claim @plan.is_within(@tiles.size)
 
-pub fn Design.from_code(text: Str) -> Design? {
-  tiles = try code.read(text)
-  if 1 <= tiles.size <= most_tiles { Design { tiles } } else { none }
+fn Design.of(tiles: [Tile], plan: Plan) -> Design? {
+  if 1 <= tiles.size <= most_tiles and plan.is_within(tiles.size) {
+    Design { tiles, plan }
+  } else {
+    none
+  }
 }
 
-pub fn Design.to_code(self) -> Text { code.write(@tiles) }
+pub fn Design.from_parts(tiles_text: Str, plan_text: Str?) -> Design? {
+  plan = if plan_text is some(text) { try plan_code.read(text) } else { Plan.blank() }
+  Design.of(try code.read(tiles_text), plan)
+}
+
+pub fn Design.from_code(text: Str) -> Design? {
+  (tiles_text, plan_text) = text.cut('/')
+  Design.from_parts(tiles_text, plan_text)
+}
+
+// The plan follows a slash. A blank one is left out, so that a design that was saved before there
+// were plans still has the same code.
+pub fn Design.to_code(self) -> Text {
+  if @plan == Plan.blank() { return code.write(@tiles) }
+  "{code.write(@tiles)}/{plan_code.write(@plan)}"
+}
 
 // A link, or a reload, gives back the very design that was written down.
 pub proof fn design_reads_back(design: Design) {
@@ -31,6 +60,8 @@ pub fn Design.can_add(self) -> Bool { @tiles.size < most_tiles }
 pub fn Design.can_remove(self) -> Bool { @tiles.size > 1 }
 
 pub fn Design.apply(edit self, change: Change) {
+  require if change is :lay(_, some(index)) { 0 <= index < @tiles.size } else { true }
+
   // No change harms a tile that it doesn't name.
   spec before = old @tiles
   claim match change {
@@ -40,6 +71,27 @@ pub fn Design.apply(edit self, change: Change) {
       @tiles.size == min(before.size + 1, 8) and @tiles[..before.size] == before
     :remove(index) => @tiles
       == if before.size == 1 { before } else { before[..index] + before[index + 1..] }
+    :lay(_, _) | :resize(_) => @tiles == before
+  }
+
+  claim match change {
+    :work(_, _, _) | :turn(_) | :duplicate(_) | :add => @plan == old @plan
+    :lay(cell, index) => @plan == (old @plan).with_cell(cell, index)
+    :resize(shape) => @plan == (old @plan).resized(shape)
+    :remove(_) => @plan.shape == old @plan.shape
+  }
+
+  // A removal empties just that tile's cells, and the others show the tiles that they showed.
+  claim if change is :remove(removed) and before.size > 1 {
+    every cell, was in (old @plan).cells {
+      if was is some(index) and index != removed {
+        @plan.cells[cell] is some(now)
+          and @tiles[now] == before[index]
+          and now == if index < removed { index } else { index - 1 }
+      } else {
+        @plan.cells[cell] is none
+      }
+    }
   }
 
   match change {
@@ -49,8 +101,13 @@ pub fn Design.apply(edit self, change: Change) {
     }
     :turn(index) => @tiles[index] = @tiles[index].turned()
     :duplicate(index) => if @can_add() { @tiles.push(@tiles[index]) }
-    :remove(index) => if @can_remove() { _ = @tiles.remove(index) }
+    :remove(index) => if @can_remove() {
+      _ = @tiles.remove(index)
+      @plan = @plan.without_tile(index)
+    }
     :add => if @can_add() { @tiles.push(plain_tile()) }
+    :lay(cell, index) => @plan = @plan.with_cell(cell, index)
+    :resize(shape) => @plan = @plan.resized(shape)
   }
 }
 

@@ -22,3 +22,21 @@ test "a set has from one to eight tiles" {
   expect after("BRbr-GGgg", :remove(0)) == "GGgg"
   expect after("GGgg", :remove(0)) == "GGgg"
 }
+
+test "cells follow their own tile, even a copy, and only its removal empties them" {
+  expect after("BRbr-BRbr/AB-Bx", :turn(1)) == "BRbr-rBRb/AB-Bx"
+  expect after("BRbr-BRbr/AB-Bx", :duplicate(1)) == "BRbr-BRbr-BRbr/AB-Bx"
+  expect after("BRbr-BRbr/AB-Bx", :remove(0)) == "BRbr/xA-Ax"
+  expect after("BRbr-BRbr/AB-Bx", :remove(1)) == "BRbr/Ax-xx"
+  expect after("BRbr/A", :remove(0)) == "BRbr/A"
+}
+
+test "a code leaves out the plan only if it's an empty 3 × 3" {
+  expect after("BRbr", :lay(5, 0)) == "BRbr/xxx-xxA-xxx"
+  expect after("BRbr/xxx-xxA-xxx", :lay(5, none)) == "BRbr"
+  expect after("BRbr", :resize(Shape { width: 2, height: 1 })) == "BRbr/xx"
+}
+
+test "a plan can't name a tile that isn't there" {
+  expect Design.from_code(each("bbbb-BBBB/AC", "bbbb/", "/A", "bbbb/A/A")) is none
+}

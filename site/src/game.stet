@@ -1,4 +1,4 @@
-// The tiles on the workbench and the inspector's visit. They're one value, so that no handler can
+// The player's design and the inspector's visit. They're one value, so that no handler can
 // change the tiles and leave him talking about the old ones.
 import extra/undo { History }
 import ./block { is_ruled_out }
@@ -52,15 +52,17 @@ pub fn Game.verdict(self) -> Verdict? {
   }
 }
 
-// A change of tiles leaves a search undecided, and takes any other verdict away.
-spec fn Game.has_dropped_visit_of(self, before: Game) -> Bool {
+// A change of tiles leaves a search undecided, and takes any other verdict away. A change of the
+// plan alone does neither.
+spec fn Game.has_right_visit_after(self, before: Game) -> Bool {
+  if @design.tiles == before.design.tiles { return @phase == before.phase }
   if before.phase is :searching(_) { @verdict() is some(:undecided) } else { @phase is :away }
 }
 
 // This, `undo` and `redo` return false if they had nothing to change.
 pub fn Game.adopt(edit self, design: Design) -> ignorable Bool {
   claim @design == design and result == (design != old @design)
-  claim if result { @has_dropped_visit_of(old self) } else { @phase == old @phase }
+  claim @has_right_visit_after(old self)
 
   if design == @design { return false }
   @history.record(@design)
@@ -70,7 +72,7 @@ pub fn Game.adopt(edit self, design: Design) -> ignorable Bool {
 
 pub fn Game.undo(edit self) -> ignorable Bool {
   claim result == (old @history).can_undo()
-  claim if result { @has_dropped_visit_of(old self) } else { identical(self, old self) }
+  claim if result { @has_right_visit_after(old self) } else { identical(self, old self) }
 
   var design = copy @design
   if not @history.undo(edit design) { return false }
@@ -80,7 +82,7 @@ pub fn Game.undo(edit self) -> ignorable Bool {
 
 pub fn Game.redo(edit self) -> ignorable Bool {
   claim result == (old @history).can_redo()
-  claim if result { @has_dropped_visit_of(old self) } else { identical(self, old self) }
+  claim if result { @has_right_visit_after(old self) } else { identical(self, old self) }
 
   var design = copy @design
   if not @history.redo(edit design) { return false }
@@ -88,13 +90,14 @@ pub fn Game.redo(edit self) -> ignorable Bool {
   true
 }
 
-// Whatever is put over the player's tiles, Undo brings them back, and Redo takes that Undo back.
+// Whatever is put over the player's tiles or plan, Undo brings them back, and Redo takes that Undo
+// back.
 pub proof fn a_change_can_be_taken_back(before: Game, design: Design) {
   require design != before.design
-  claim tiles_after_undo_and_redo(before, design) == (before.design, design)
+  claim designs_after_undo_and_redo(before, design) == (before.design, design)
 }
 
-spec fn tiles_after_undo_and_redo(before: Game, design: Design) -> (Design, Design) {
+spec fn designs_after_undo_and_redo(before: Game, design: Design) -> (Design, Design) {
   var game = copy before
   game.adopt(design)
   game.undo()
@@ -104,8 +107,11 @@ spec fn tiles_after_undo_and_redo(before: Game, design: Design) -> (Design, Desi
 }
 
 fn Game.replace_design(edit self, take design: Design) {
+  if design.tiles != @design.tiles {
+    @phase = if @phase is :searching(_) { :interrupted } else { :away }
+  }
+
   @design = design
-  @phase = if @phase is :searching(_) { :interrupted } else { :away }
 }
 
 pub fn Game.begin_search(edit self) {

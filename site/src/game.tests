@@ -3,12 +3,14 @@ import ./inspection { steps_in_a_shift }
 import ./marks { Mark, mark_for }
 import ./shape { smallest_first }
 
-// Each has a different verdict, which was worked out by hand.
-table Sample | code: Str        | stamp: Str {
-  plain      | "BRbr"           | "1"
-  stripes    | "BRbg-GBgr-RGrb" | "3"
-  checks     | "BBrr-RRbb"      | "4"
-  clashing   | "BBBB"           | "no block"
+// Each set of tiles has a different verdict, which was worked out by hand.
+table Sample | code: Str                | stamp: Str {
+  plain      | "BRbr"                   | "1"
+  stripes    | "BRbg-GBgr-RGrb"         | "3"
+  planned    | "BRbg-GBgr-RGrb/ABC-ABC" | "3"
+  clashes    | "BRbg-GBgr-RGrb/A"       | "3"
+  checks     | "BBrr-RRbb"              | "4"
+  clashing   | "BBBB"                   | "no block"
 }
 
 type Step = adopt(Sample) | undo | redo | call | stop | finish
@@ -30,7 +32,7 @@ test "a game agrees with a plain list of designs" (steps: List<Step>) {
   var game = Game(design_of(:stripes), [])
   var samples: List<Sample> = [:stripes], at = 0, expected = "nothing"
   for step in steps {
-    (was_at, was_searching) = (at, expected == "searching")
+    (was_code, was_searching) = (samples[at].code, expected == "searching")
     match step {
       :adopt(sample) => {
         game.adopt(design_of(sample))
@@ -63,7 +65,7 @@ test "a game agrees with a plain list of designs" (steps: List<Step>) {
       }
     }
 
-    if at != was_at {
+    if samples[at].code.cut('/').0 != was_code.cut('/').0 {
       expected = if was_searching { "undecided" } else { "nothing" }
     }
 
