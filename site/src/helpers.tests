@@ -1,4 +1,6 @@
+import random
 import ./code
+import ./design { Design }
 import ./tile { Tile }
 
 pub fn tiles_of(text: Str) -> List<Tile> { code.read(text) else panic("the test has a bad code") }
@@ -27,3 +29,29 @@ pub const par_codes: List<Text> = [
   "gRrB-GRGB-gbgg-gGgr-RRgB-GbGr",
   "rbGB-GbbB-bbgB-BbrG-RgRB-gbBB",
 ]
+
+pub fn design_of(text: Str) -> Design {
+  Design.from_code(text) else panic("the test has a bad code")
+}
+
+// Some tiles and a plan, as the words and rows of a link.
+pub data Sketch { words: List<Text>, rows: List<Text> }
+
+pub fn Sketch.to_code(self) -> Text { "{@words.join("-")}/{@rows.join("-")}" }
+
+// A sketch of any size, whose edges are drawn from those letters.
+pub fn random_sketch(seed: u32, edges: Str, has_gaps: Bool) -> Sketch {
+  var dice = random.new(seed)
+  (tile_count, width, height) = (1 + dice.below(8), 1 + dice.below(6), 1 + dice.below(6))
+  letters = "ABCDEFGH"[..tile_count] + if has_gaps { "x" } else { "" }
+  Sketch {
+    words: List.filled_by(tile_count, _ => random_word(edit dice, edges, 4)),
+    rows: List.filled_by(height, _ => random_word(edit dice, letters, width)),
+  }
+}
+
+fn random_word(edit dice: random.Rng, letters: Str, size: Int) -> Text {
+  var word = ""
+  for _ in 0..size { word.push(letters[dice.below(letters.size)]) }
+  word
+}
