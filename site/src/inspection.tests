@@ -9,8 +9,8 @@ test "a checkerboard scores 4, once the six shapes before it are ruled out" {
 
 test "of two blocks with the same area, he finds the wider" {
   (tall, wide) = ("RBbb-BBrb", "GRgg-GGgr")
-  expect inspect(tiles_of(tall)).search.block()?.shape.label() == "1 × 2"
-  expect inspect(tiles_of("{tall}-{wide}")).search.block()?.shape.label() == "2 × 1"
+  expect inspect(tiles_of(tall)).search.block()?.shape == Shape { width: 1, height: 2 }
+  expect inspect(tiles_of("{tall}-{wide}")).search.block()?.shape == Shape { width: 2, height: 1 }
 }
 
 test "the very last shape can be the smallest" {

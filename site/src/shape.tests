@@ -9,7 +9,7 @@ test "a lone cell is its own neighbor" (side: Side) {
 }
 
 test "shapes are listed by area, and then widest first" {
-  labels = smallest_first().map(shape => shape.label())
+  labels = smallest_first().map(shape => shape.label().replace("\u{a0}", " "))
   expect labels.size == 36
   expect labels[..8].join(", ") == "1 × 1, 2 × 1, 1 × 2, 3 × 1, 1 × 3, 4 × 1, 2 × 2, 1 × 4"
   expect labels[33..].join(", ") == "6 × 5, 5 × 6, 6 × 6"
