@@ -3,7 +3,8 @@ li > svg { display: block; width: 100%; touch-action: manipulation; }
 .face { filter: drop-shadow(0 3px 2px #0004); }
 .tile-buttons { display: flex; justify-content: center; }
 
-.edge { fill: transparent; stroke-width: 4; stroke-linejoin: round; cursor: pointer; outline: none; }
+/* An outline doesn't take the pointer, which would put it out again. */
+.edge { fill: transparent; stroke-width: 4; stroke-linejoin: round; cursor: pointer; outline: none; pointer-events: fill; }
 .edge:focus-visible { stroke: var(--foreground); fill: #fff4; }
 
 @media (hover: hover) {

@@ -87,3 +87,14 @@ test "a tab of each glaze sticks out further than a notch" {
     expect top.height > bottom.height * 1.2
   }
 }
+
+// An outline that took the pointer from the edge that it fits would go out, and come back, forever.
+test "the outlines keep still while the pointer rests in the middle of a tile" {
+  tab = open_tab("/?tiles=BRbr")
+  tile = css("[aria-label='Tile A']")
+  expect tab.bounding_box(tile).width > 72.0  // Two of its units are over a pixel.
+  for (x, y) in [(0.0, -2.0), (2.0, 0.0), (0.0, 2.0), (-2.0, 0.0)] {
+    tab.point_at(tile, x, y)
+    expect tab.count(css(".partner")) == 1 and tab.count(css(".partner:hover")) == 0
+  }
+}
