@@ -1,8 +1,13 @@
-// The state of the workbench: the game so far, and the tool that's in hand.
+// The state of the workbench: the game so far, the tool that's in hand, and what the room shows.
 import storage
 import ./design { Change, Design, Tool }
 import ./game { Game }
 import ./recent { Recent }
+
+pub table Scene | label: Str {
+  floor         | "The floor"
+  plan          | "My plan"
+}
 
 // These make stripes, which leaves the player plenty to improve on.
 const first_code = "BRbg-GBgr-RGrb"
@@ -23,6 +28,7 @@ var is_in_use = false
 
 pub var game = saved_game()
 pub var tool = Tool.brush(:blue)
+pub var scene = Scene.floor
 
 pub live design = @game.design
 
@@ -37,6 +43,8 @@ fn first_design() -> Design {
 }
 
 pub fn pick_up(chosen: Tool) { @tool = chosen }
+
+pub fn show(chosen: Scene) { @scene = chosen }
 
 pub fn apply(change: Change) {
   var changed = copy @design
@@ -71,6 +79,7 @@ fn save_design() {
 
 pub fn begin_search() {
   @is_in_use = true
+  @scene = :floor
   @game.begin_search()
 }
 

@@ -1,5 +1,6 @@
 import test_tabs { BrowserTab, css, wait }
 import ./design { tile_name }
+import ./drawing_helpers { read_drawing, tile_at }
 import ./helpers { tiles_of }
 import ./tile { Edge, Side }
 
@@ -49,3 +50,52 @@ pub fn call_and_wait(tab: BrowserTab) {
   wait(30s)
   expect tab.is_visible("Call the inspector")
 }
+
+// Rows and columns count from 1, as they do in a cell's label.
+pub fn cell(row: Int, column: Int) -> Text {
+  css(".cell[aria-label^='Row {row}, column {column}:']")
+}
+
+// Reads the plan back from the letters that are drawn in it, as a code. Each has to lie on its own
+// workbench tile.
+pub fn shown_plan(tab: BrowserTab) -> Text {
+  [some(width), some(height)] = ["Width", "Height"].map(field => tab.value(field).to_int())
+    else panic("the plan has an odd size")
+  expect tab.count(css(".cell")) == width * height
+
+  tiles = bench_code(tab)
+  drawing = read_drawing(tab, ".plan", (0, 0), (width, height))
+  var rows: List<Text> = List.filled(height, "")
+  for y in 0..height {
+    for x in 0..width {
+      place = css(".plan [transform^='translate({x * 100 + 50} {y * 100 + 50})']")
+      if tab.texts(place) is [letter] {
+        expect tile_at(drawing, x, y) == tiles.split('-').list()[letter[0] - 'A']
+        rows[y].add(letter)
+      } else {
+        expect not drawing.has((x, y))
+        rows[y].add("x")
+      }
+    }
+  }
+
+  rows.join("-")
+}
+
+// Switches to the plan, and lays the one that the code describes.
+pub fn lay_plan(tab: BrowserTab, code: Str) {
+  rows = code.split('-').list()
+  tab.click("My plan")
+  tab.type("Width", "{rows[0].size}")
+  tab.type("Height", "{rows.size}")
+  for y, row in rows {
+    for x, letter in row.bytes {
+      tab.click(if letter == 'x' { "Empty" } else { "Lay {Char(letter)}" })
+      tab.click(cell(y + 1, x + 1))
+    }
+  }
+}
+
+pub const it_repeats = "Your plan repeats. He may still find a smaller block."
+
+pub fn standing(tab: BrowserTab) -> Text { tab.texts(css(".standing")).join("") }

@@ -1,8 +1,11 @@
-// The room, where the inspector tries his shapes and where his find spreads.
-import ./bench
+// The room, where the inspector tries his shapes and where his find spreads. It can be switched
+// to the player's plan.
+import widgets/tabs
+import ./bench { Scene }
 import ./block { Block }
 import ./dry_run { DryRun }
 import ./floor_art { FloorLetter, FloorTile, TileStock, middle }
+import ./planner { Planner }
 import ./props { Bucket, Cat, Plant }
 import ./search { Search }
 import ./shape { Shape }
@@ -16,36 +19,54 @@ const half_height = 5
 var shows_marks = true
 
 pub view Room() {
+  <tabs.Tabs
+    id="room"
+    class="scenes"
+    aria-label="What the room shows"
+    items={Scene.all}
+    selected={bench.scene}
+    on.select={bench.show(value)}
+  >
+    view label(scene) { {scene.label} }
+  </tabs.Tabs>
+  <tabs.Panel id="room" class="room">
+    match bench.scene {
+      :floor => <Floor/>
+      :plan => <Planner/>
+    }
+  </tabs.Panel>
+}
+
+view Floor() {
   live found: Block? = if visit.verdict is some(:smallest(finding)) { finding.block } else { none }
 
-  <div class="room">
-    (right, bottom) = (half_width * tile_size, half_height * tile_size)
-    <svg
-      class="floor"
-      viewBox="{-right} {-bottom} {2 * right} {2 * bottom}"
-      preserveAspectRatio="xMidYMid slice"
-      role="img"
-      aria-label={describe(@found)}
-    >
-      <TileStock set="bench" tiles={bench.design.tiles}/>
-      if @found is some(block) {
-        <FinishedFloor block={block}/>
-      } else if visit.phase is :searching(inspection) {
-        <Attempt search={inspection.search}/>
-      } else {
-        <LooseTiles/>
-      }
-    </svg>
-    <Plant/>
-    if @found is none { <Bucket/> } else { <Cat/> }
-    if @found is not none {
-      <label class="caption">
-        <input type="checkbox" role="switch" checked={edit @shows_marks}/>"Show his marks"
-      </label>
-    } else if visit.phase is not :searching(_) {
-      <p class="caption">"A quick dry run of your tiles. The inspector tries harder."</p>
+  (right, bottom) = (half_width * tile_size, half_height * tile_size)
+
+  <svg
+    class="floor"
+    viewBox="{-right} {-bottom} {2 * right} {2 * bottom}"
+    preserveAspectRatio="xMidYMid slice"
+    role="img"
+    aria-label={describe(@found)}
+  >
+    <TileStock set="bench" tiles={bench.design.tiles}/>
+    if @found is some(block) {
+      <FinishedFloor block={block}/>
+    } else if visit.phase is :searching(inspection) {
+      <Attempt search={inspection.search}/>
+    } else {
+      <LooseTiles/>
     }
-  </div>
+  </svg>
+  <Plant/>
+  if @found is none { <Bucket/> } else { <Cat/> }
+  if @found is not none {
+    <label class="caption">
+      <input type="checkbox" role="switch" checked={edit @shows_marks}/>"Show his marks"
+    </label>
+  } else if visit.phase is not :searching(_) {
+    <p class="caption">"A quick dry run of your tiles. The inspector tries harder."</p>
+  }
 }
 
 fn describe(found: Block?) -> Text {

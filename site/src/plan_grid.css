@@ -1,0 +1,14 @@
+.plan { display: block; width: 100%; height: 100%; touch-action: manipulation; user-select: none; }
+
+.cell { fill: transparent; cursor: pointer; outline: none; }
+.cell.vacant { stroke: var(--muted-foreground); stroke-width: 2; stroke-dasharray: 6 6.5; }
+.cell:focus-visible { fill: #fff4; stroke: var(--foreground); stroke-width: 7; stroke-dasharray: none; }
+
+@media (hover: hover) {
+  .cell:hover { fill: #fff4; }
+  .cell.vacant:hover { fill: #8883; }
+}
+
+.clashes { pointer-events: none; }
+.clash circle { fill: #fff; stroke: var(--grout); stroke-width: 3; }
+.clash path { stroke: #c0281a; stroke-width: 5; stroke-linecap: round; }

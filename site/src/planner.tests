@@ -1,0 +1,123 @@
+import test_tabs { BrowserTab, css, open_tab, wait }
+import ./page_helpers {
+  bench_code, call_and_wait, cell, click_edge, it_repeats, lay_plan, shown_plan, standing,
+}
+
+with test_tabs
+
+// There's a cross at each of these points, and no other. A tile is 100 wide.
+fn expect_crosses(tab: BrowserTab, points: [(Int, Int)]) {
+  expect tab.count(css(".clash")) == points.size
+  for (x, y) in points {
+    expect tab.count(css(".clash[transform='translate({x} {y})'] path")) == 1
+  }
+}
+
+test "a plan that repeats earns nothing, and changing it leaves his score on show" {
+  tab = open_tab("/")
+  tab.click("My plan")
+  expect shown_plan(tab) == "xxx-xxx-xxx" and standing(tab) == "9 empty, 0 clashes"
+  lay_plan(tab, "ABC-ABC-ABC")
+  wait(10s)
+  expect standing(tab) == it_repeats and tab.count(css(".stamp, .frame, .finished, .tag")) == 0
+  expect tab.texts(css(".tally")) == ["0 of 18 floors, 0 stars"]
+
+  call_and_wait(tab)
+  expect tab.texts(css(".tag")) == ["His smallest: 3 × 1"] and tab.count(css(".plan")) == 0
+  tab.click("My plan")
+  tab.type("Width", "2")
+  expect shown_plan(tab) == "AB-AB-AB" and standing(tab) == "0 empty, 3 clashes"
+  expect_crosses(tab, [(0, 50), (200, 50), (0, 150), (200, 150), (0, 250), (200, 250)])
+  expect tab.texts(css(".stamp")) == ["Score 3"] and tab.count(css(".frame, .finished, .tag")) == 0
+  tab.type("Width", "3")
+  expect shown_plan(tab) == "ABx-ABx-ABx" and standing(tab) == "3 empty, 0 clashes"
+  for _ in 0..2 { tab.click("Undo") }
+  expect shown_plan(tab) == "ABC-ABC-ABC" and standing(tab) == it_repeats
+  expect tab.texts(css(".stamp")) == ["Score 3"]
+
+  lay_plan(tab, "A")
+  expect standing(tab) == "0 empty, 1 clash"
+  expect_crosses(tab, [(0, 50), (100, 50)])
+  tab.click("The floor")
+  expect tab.texts(css(".tag")) == ["His smallest: 3 × 1"]
+}
+
+test "a clash inside is marked once, and one that wraps is marked at both ends" {
+  tab = open_tab("/")
+  lay_plan(tab, "AAx-xxB-xxx-xCx")
+  expect standing(tab) == "8 empty, 2 clashes"
+  expect_crosses(tab, [(100, 50), (150, 0), (150, 400)])
+  expect tab.name_of(cell(1, 2)) == "Row 1, column 2: A, top edge clashes, left edge clashes"
+  expect tab.name_of(cell(2, 1)) == "Row 2, column 1: empty"
+}
+
+test "cells follow a copy as it's painted, and not the tile that it was copied from" {
+  tab = open_tab("/")
+  tab.click("Copy A")
+  lay_plan(tab, "ABC-DBC")
+  expect standing(tab) == it_repeats
+  click_edge(tab, "D right")
+  expect bench_code(tab) == "BRbg-GBgr-RGrb-BBbg" and shown_plan(tab) == "ABC-DBC"
+  expect_crosses(tab, [(100, 150)])
+}
+
+test "laying what's there already, or switching the room, is no step" {
+  tab = open_tab("/")
+  lay_plan(tab, "xxx-xxx-xxx")
+  expect tab.is_disabled("Undo")
+  tab.click("Lay B")
+  tab.double_click(cell(2, 3))
+  tab.click("Undo")
+  expect shown_plan(tab) == "xxx-xxx-xxx" and tab.is_disabled("Undo")
+  tab.click("Redo")
+  expect shown_plan(tab) == "xxx-xxB-xxx"
+}
+
+test "if the tile in hand is removed, the last one is in hand" {
+  tab = open_tab("/")
+  for button in ["My plan", "Lay C", "Remove C", cell(1, 1)] { tab.click(button) }
+  expect shown_plan(tab) == "Bxx-xxx-xxx" and tab.attribute("Lay B", "aria-pressed") == "true"
+}
+
+test "a plan can be laid with only a keyboard" {
+  tab = open_tab("/")
+  tab.press_in("The floor", "right")
+  tab.press_in("Lay C", "enter")
+  tab.press_in("Empty", "tab")
+  for key in [
+    "enter", "right", "2", "down", "space", "left", "1", "left", "2", "1", "up", "up", "3",
+  ] {
+    tab.press(key)
+  }
+
+  expect shown_plan(tab) == "CBx-ACA-xxC"
+
+  // There's no tile 4 or 0, and the letters still pick up tools.
+  for key in ["4", "0", "ctrl+1", "g"] { tab.press(key) }
+  expect shown_plan(tab) == "CBx-ACA-xxC" and tab.attribute("Gold", "aria-pressed") == "true"
+  for key in ["delete", "up", "backspace"] { tab.press(key) }
+  expect shown_plan(tab) == "CBx-ACx-xxx"
+  expect tab.count(css(".cell[tabindex='0']")) == 1 and tab.attribute(cell(2, 3), "tabindex") == "0"
+  tab.type("Height", "1")
+  expect tab.attribute(cell(1, 3), "tabindex") == "0"
+}
+
+test "the plan is saved with the tiles, even the size of an empty one" {
+  tab = open_tab("/")
+  code = each("AB-xC", "xxxxx-xxxxx")
+  lay_plan(tab, code)
+  tab.reload()
+  tab.click("My plan")
+  expect shown_plan(tab) == code
+}
+
+test "designs that were saved before there were plans have an empty 3 × 3" {
+  tab = open_tab("/")
+  tab.store(:unsent, "designs", `{"codes":["GGgg","RRrr"]}`)
+  tab.reload()
+  tab.click("My plan")
+  expect bench_code(tab) == "RRrr" and shown_plan(tab) == "xxx-xxx-xxx"
+  tab.click(cell(1, 1))
+  tab.click("Undo")
+  expect tab.stored(:unsent, "designs") == `{"codes":["GGgg","RRrr/Axx-xxx-xxx","RRrr"]}`
+}
