@@ -1,5 +1,6 @@
 // The player's tiles and plan, and the changes that they can make to them.
 import ./code
+import ./fit { fitted }
 import ./plan { Plan }
 import ./plan_code
 import ./shape { Shape }
@@ -18,6 +19,7 @@ pub type Change =
   | add
   | lay(cell: Int, index: Int?)
   | resize(Shape)
+  | fit
 
 pub type Design { pub readonly tiles: List<Tile>, pub readonly plan: Plan }
   claim 1 <= @tiles.size <= most_tiles
@@ -72,10 +74,14 @@ pub fn Design.apply(edit self, change: Change) {
     :remove(index) => @tiles
       == if before.size == 1 { before } else { before[..index] + before[index + 1..] }
     :lay(_, _) | :resize(_) => @tiles == before
+    :fit => @tiles.size == before.size
+      and every index in 0..before.size {
+        (@plan.is_full() and @plan.cells.has(index)) or @tiles[index] == before[index]
+      }
   }
 
   claim match change {
-    :work(_, _, _) | :turn(_) | :duplicate(_) | :add => @plan == old @plan
+    :work(_, _, _) | :turn(_) | :duplicate(_) | :add | :fit => @plan == old @plan
     :lay(cell, index) => @plan == (old @plan).with_cell(cell, index)
     :resize(shape) => @plan == (old @plan).resized(shape)
     :remove(_) => @plan.shape == old @plan.shape
@@ -108,6 +114,7 @@ pub fn Design.apply(edit self, change: Change) {
     :add => if @can_add() { @tiles.push(plain_tile()) }
     :lay(cell, index) => @plan = @plan.with_cell(cell, index)
     :resize(shape) => @plan = @plan.resized(shape)
+    :fit => if @plan.indexes() is some(cells) { @tiles = fitted(@tiles, @plan.shape, cells) }
   }
 }
 

@@ -28,6 +28,18 @@ pub fn Plan.is_within(self, tile_count: Int) -> Bool {
   @cells.all(cell => if cell is some(index) { 0 <= index < tile_count } else { true })
 }
 
+// The position of each cell's tile, if the plan is full.
+pub fn Plan.indexes(self) -> List<Int>? {
+  claim (result is not none) == @is_full()
+  claim if result is some(found) {
+    found.size == @cells.size and every cell in 0..found.size { @cells[cell] == found[cell] }
+  }
+
+  var found = List<Int>()
+  for cell in @cells { found.push(try cell) }
+  found
+}
+
 // Beyond the plan's sides, there's nothing.
 pub fn Plan.at(self, x: Int, y: Int) -> Int? {
   if 0 <= x < @shape.width and 0 <= y < @shape.height { @cells[y * @shape.width + x] } else { none }

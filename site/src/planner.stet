@@ -47,6 +47,10 @@ pub view Planner() {
       <p class="standing" class.repeating={repeats(bench.design)} role="status">
         {summary(bench.design)}
       </p>
+      <button disabled={not bench.design.plan.is_full()} on.click={bench.apply(:fit)}>
+        <Icon name={icons.paintbrush}/>"Fit my tiles"
+      </button>
+      <p class="hint">"This repaints the tiles of a full plan so that it repeats."</p>
     </div>
   </div>
 }

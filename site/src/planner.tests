@@ -17,6 +17,7 @@ test "a plan that repeats earns nothing, and changing it leaves his score on sho
   tab = open_tab("/")
   tab.click("My plan")
   expect shown_plan(tab) == "xxx-xxx-xxx" and standing(tab) == "9 empty, 0 clashes"
+  expect tab.is_disabled("Fit my tiles")
   lay_plan(tab, "ABC-ABC-ABC")
   wait(10s)
   expect standing(tab) == it_repeats and tab.count(css(".stamp, .frame, .finished, .tag")) == 0
@@ -120,4 +121,62 @@ test "designs that were saved before there were plans have an empty 3 × 3" {
   tab.click(cell(1, 1))
   tab.click("Undo")
   expect tab.stored(:unsent, "designs") == `{"codes":["GGgg","RRrr/Axx-xxx-xxx","RRrr"]}`
+}
+
+test "a fit is one step, and takes his verdict away just when it changes a tile" {
+  tab = open_tab("/")
+  lay_plan(tab, "ABC-BCA-CAB")
+  expect standing(tab) == "0 empty, 9 clashes"
+  tab.click("Fit my tiles")
+  expect bench_code(tab) == "gBBg-bRRb-rGGr" and standing(tab) == it_repeats
+  call_and_wait(tab)
+  expect tab.texts(css(".tag")) == ["His smallest: 3 × 3"] and tab.count(css("#goal-9 .star")) == 1
+  tab.click("My plan")
+  tab.click("Fit my tiles")
+  expect bench_code(tab) == "gBBg-bRRb-rGGr" and tab.texts(css(".stamp")) == ["Score 9"]
+  tab.click("Undo")
+  expect bench_code(tab) == "BRbg-GBgr-RGrb" and shown_plan(tab) == "ABC-BCA-CAB"
+  expect standing(tab) == "0 empty, 9 clashes" and tab.count(css(".stamp")) == 0
+}
+
+test "a fit that changes a tile leaves his search undecided" {
+  tab = open_tab("/")
+  lay_plan(tab, "A")
+  for button in ["Call the inspector", "My plan", "Fit my tiles"] { tab.click(button) }
+  wait(10s)
+  expect tab.texts(css(".stamp")) == ["Undecided No score"]
+}
+
+fn expect_fit(tab: BrowserTab, plan: Str, clashes: Int, fitted: Str) {
+  lay_plan(tab, plan)
+  expect standing(tab) == "0 empty, {clashes} clashes"
+  tab.click("Fit my tiles")
+  expect bench_code(tab) == fitted and shown_plan(tab) == plan
+  expect standing(tab) == it_repeats and tab.count(css(".clash")) == 0
+}
+
+// His find is on show, and is all that's in the book.
+fn expect_find(tab: BrowserTab, width: Int, height: Int) {
+  call_and_wait(tab)
+  expect tab.texts(css(".tag")) == ["His smallest: {width} × {height}"]
+  expect tab.texts(css(".stamp")) == ["Score {width * height}"]
+  expect tab.texts(css("button.leaf strong")) == ["{width * height}"]
+}
+
+test "eight tiles are fitted to a 4 × 2, and score 8" {
+  tab = open_tab("/?tiles=bbbb{"-bbbb".repeat(7)}")
+  expect_fit(tab, "ABCD-EFGH", 16, "RBBB-GRRb-bGGr-rbbg-brrr-rggR-gBBG-BRRb")
+  expect_find(tab, 4, 2)
+}
+
+test "he may find a smaller block in a tile that the plan leaves out" {
+  tab = open_tab("/?tiles=bbbb-bbbb-RbrB")
+  expect_fit(tab, "AB-BA", 8, "rBBr-bRRb-RbrB")
+  expect_find(tab, 1, 1)
+}
+
+test "a fit can make copies of the plan's tiles, which keep their letters" {
+  tab = open_tab("/?tiles=bbbb-bbbb-bbbb")
+  expect_fit(tab, "AAB-ABC", 12, "bBBb-bBBb-bBBb")
+  expect_find(tab, 1, 1)
 }
