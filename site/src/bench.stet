@@ -66,7 +66,7 @@ pub fn redo() {
   if @game.redo() { save_design() }
 }
 
-fn adopt(changed: Design) {
+pub fn adopt(changed: Design) {
   @is_in_use = true
   if @game.adopt(changed) { save_design() }
 }

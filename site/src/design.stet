@@ -50,6 +50,11 @@ pub fn Design.to_code(self) -> Text {
   "{code.write(@tiles)}/{plan_code.write(@plan)}"
 }
 
+// What a link carries: the tiles, and the plan if it has any tile.
+pub fn Design.link_parts(self) -> (Text, Text?) {
+  (code.write(@tiles), if @plan.has_any_tile() { plan_code.write(@plan) } else { none })
+}
+
 // A link, or a reload, gives back the very design that was written down.
 pub proof fn design_reads_back(design: Design) {
   claim Design.from_code(design.to_code()) == design

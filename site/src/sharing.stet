@@ -1,29 +1,45 @@
-// A link that carries a set of tiles to a friend.
+// A link that carries a set of tiles, and any plan, to a friend.
 import browser
 import icons { Icon }
 import router
 import widgets/toasts
 import ./bench
+import ./design { Design }
 
 task open_link {
-  code = router.query("tiles") else return
-  own_code = bench.design.to_code()
-  if not bench.open(code) {
-    toasts.show("That link's tiles couldn't be read.", kind: :error)
-  } else if code == own_code {
-    toasts.show("That link's tiles were already on your workbench.")
+  (tiles_text, plan_text) = (router.query("tiles"), router.query("plan"))
+  if tiles_text is none and plan_text is none { return }
+  if tiles_text is some(text) and Design.from_parts(text, plan_text) is some(linked) {
+    welcome(linked)
+    bench.adopt(linked)
+    if plan_text is not none { bench.show(:plan) }
   } else {
-    toasts.show("These tiles came with your link. Undo brings back your own.")
+    unread = if plan_text is none { "tiles" } else { "tiles or plan" }
+    toasts.show("That link's {unread} couldn't be read.", kind: :error)
   }
 
   // Otherwise a reload would put the link's tiles over whatever had been made of them.
   router.replace("./")
 }
 
+fn welcome(linked: Design) {
+  if linked == bench.design {
+    toasts.show("That link's tiles were already on your workbench.")
+  } else if linked.plan == bench.design.plan {
+    toasts.show("These tiles came with your link. Undo brings back your own.")
+  } else {
+    plan = if linked.plan.has_any_tile() { "this plan" } else { "an empty plan" }
+    toasts.show("These tiles and {plan} came with your link. Undo brings back your own.")
+  }
+}
+
 fn copy_link() {
-  link = "{window.location.origin}{window.location.pathname}?tiles={bench.design.to_code()}"
+  (tiles_text, plan_text) = bench.design.link_parts()
+  var link = "{window.location.origin}{window.location.pathname}?tiles={tiles_text}"
+  if plan_text is some(text) { link.add("&plan={text}") }
   if await Clipboard.write(link) {
-    toasts.show("A link to these tiles is on your clipboard.", kind: :success)
+    linked = if plan_text is none { "these tiles" } else { "these tiles and this plan" }
+    toasts.show("A link to {linked} is on your clipboard.", kind: :success)
   } else {
     toasts.show("Copy this link by hand: {link}", duration: 0s)
   }

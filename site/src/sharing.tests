@@ -1,5 +1,5 @@
 import test_tabs { css, open_tab }
-import ./page_helpers { bench_code }
+import ./page_helpers { bench_code, call_and_wait, it_repeats, lay_plan, shown_plan, standing }
 
 with test_tabs
 
@@ -48,4 +48,75 @@ test "a link promises Undo just when that would bring back your own tiles" {
   is_promised = tab.has_text(css(".toast"), "Undo brings back your own.")
   tab.click("Undo")
   expect is_promised == (bench_code(tab) == "GBgr-RGrb")
+}
+
+test "a link carries the plan just when it has a tile" {
+  (plan, ending, opened) = each(
+    ("ABx-BAx", "&plan=ABx-BAx", "ABx-BAx"),
+    ("xxx-xxx-xxx", "", "xxx-xxx-xxx"),
+    ("xx", "", "xxx-xxx-xxx"),
+  )
+  tab = open_tab("/")
+  lay_plan(tab, plan)
+  tab.click("Share")
+  query = "?{(tab.copied() else "").cut('?').1 else ""}"
+  expect query == "?tiles=BRbg-GBgr-RGrb{ending}"
+  friend = open_tab("/{query}", browser: "phone")
+  expect friend.count(css(".plan")) == if ending == "" { 0 } else { 1 }
+  friend.click("My plan")
+  expect shown_plan(friend) == opened
+}
+
+test "a link without a plan empties yours, and says that Undo brings it back" {
+  tab = open_tab("/?tiles=BRbr&plan=Ax")
+  tab.visit("/?tiles=BRbr")
+  tab.click("My plan")
+  expect shown_plan(tab) == "xxx-xxx-xxx"
+  expect tab.is_visible(
+    "These tiles and an empty plan came with your link. Undo brings back your own."
+  )
+  tab.click("Undo")
+  expect shown_plan(tab) == "Ax"
+}
+
+test "a link with a bad plan is refused whole" {
+  set_time_limit(120s)
+  tab = open_tab("/")
+  lay_plan(tab, "ABx-BAx")
+  plan = each("AB-A", "AC", "ABABABA", "", "A-B-A-B-A-B-A", "ab")
+  tab.visit("/?tiles=bbbb-BBBB&plan={plan}")
+  expect tab.is_visible("That link's tiles or plan couldn't be read.")
+  tab.click("My plan")
+  expect bench_code(tab) == "BRbg-GBgr-RGrb" and shown_plan(tab) == "ABx-BAx"
+}
+
+test "a plan with no tiles, or in the place of the tiles, is refused" {
+  tab = open_tab(each("/?plan=A", "/?tiles=bbbb/A"))
+  expect tab.has_text(css(".toast"), "couldn't be read.") and tab.is_disabled("Undo")
+}
+
+test "a linked plan follows a removal and a turn, and Undo outlasts a reload" {
+  tab = open_tab("/?tiles=gBBg-bRRb-rGGr&plan=ABC-BCA-CAB")
+  tab.click("Remove B")
+  expect shown_plan(tab) == "AxB-xBA-BAx" and standing(tab) == "3 empty, 0 clashes"
+  tab.click("Undo")
+  expect bench_code(tab) == "gBBg-bRRb-rGGr" and shown_plan(tab) == "ABC-BCA-CAB"
+  tab.click("Turn A")
+  expect standing(tab) == "0 empty, 6 clashes"
+  tab.reload()
+  tab.click("My plan")
+  expect bench_code(tab) == "ggBB-bRRb-rGGr" and shown_plan(tab) == "ABC-BCA-CAB"
+  tab.click("Undo")
+  expect standing(tab) == it_repeats
+}
+
+test "a plan that repeats is no help to him if his shift runs out" {
+  set_time_limit(120s)
+  plan = each("", "&plan=BFGDE-EBFGD-DEBFG-GDEBF-FGDEB")
+  tab = open_tab("/?tiles=gbBB-RgRB-bbgB-gbgB-rbGB-BbrG-GbbB{plan}")
+  if plan != "" { expect standing(tab) == it_repeats }
+  call_and_wait(tab)
+  expect tab.texts(css(".stamp")) == ["Undecided No score"]
+  expect tab.has_text(css(".detail"), "after 3,000,000 steps, with 30 of the 36 sizes ruled out.")
+  expect tab.texts(css(".tally")) == ["0 of 18 floors, 0 stars"]
 }
