@@ -52,12 +52,6 @@ pub fn apply(change: Change) {
   adopt(changed)
 }
 
-// Returns false, and does nothing, if the code isn't a design's.
-pub fn open(code: Str) -> ignorable Bool {
-  adopt(Design.from_code(code) else return false)
-  true
-}
-
 pub fn undo() {
   if @game.undo() { save_design() }
 }

@@ -1,4 +1,5 @@
 // The player's tiles and plan, and the changes that they can make to them.
+import ./block { Block }
 import ./code
 import ./fit { fitted }
 import ./plan { Plan }
@@ -31,6 +32,17 @@ fn Design.of(tiles: [Tile], plan: Plan) -> Design? {
   } else {
     none
   }
+}
+
+// A floor's tiles, with its block as the plan.
+pub fn Design.from_block(block: Block) -> Design? {
+  claim (result is not none) == (1 <= block.tiles.size <= 8)
+  claim if result is some(design) {
+    design.tiles == block.tiles and design.plan.shape == block.shape
+      and every cell, index in block.cells { design.plan.cells[cell] == index }
+  }
+
+  Design.of(block.tiles, Plan(block.shape, block.cells.map(index => some(index))))
 }
 
 pub fn Design.from_parts(tiles_text: Str, plan_text: Str?) -> Design? {

@@ -3,8 +3,8 @@ import icons { Icon }
 import ./bench
 import ./block { Block }
 import ./book { Goal, goals }
-import ./code
 import ./commands
+import ./design { Design }
 import ./floor_art { FloorTile, TileStock }
 import ./progress
 import ./shape { Shape, smallest_first }
@@ -39,13 +39,17 @@ pub view PatternBook() {
 
 view Collected(goal: Goal, block: Block) {
   fn reopen() {
-    bench.open(code.write(block.tiles))
+    bench.adopt(Design.from_block(block) else panic("a floor has too many tiles"))
     commands.jump_to("top")
   }
 
   width = block.shape.width
 
-  <button class="plain leaf" data-tip="Put these tiles on the workbench" on.click={reopen()}>
+  <button
+    class="plain leaf"
+    data-tip="Put these tiles on the workbench, and this block in your plan"
+    on.click={reopen()}
+  >
     <svg viewBox={view_box(block.shape)} role="img" aria-label="A {block.shape.label()} block">
       <TileStock set="book-{goal.score}" tiles={block.tiles}/>
       for cell, index in block.cells key cell {

@@ -2,7 +2,7 @@ import json
 import test_tabs { css, open_blank_tab, open_tab, wait }
 import ./drawing_helpers { expect_block, numbers_in, read_drawing }
 import ./helpers { par_codes }
-import ./page_helpers { bench_code, build, call_and_wait }
+import ./page_helpers { bench_code, build, call_and_wait, cell, it_repeats, shown_plan, standing }
 
 with test_tabs
 
@@ -98,4 +98,38 @@ test "every picture in a full book is a whole block of its own tiles, matching i
       numbers_in(tab, "{leaf} > svg", "viewBox") else panic("an odd viewBox")
     expect left < 0 and top < 0 and left + across > width * 100 and top + down > height * 100
   }
+}
+
+test "he works on while the plan changes, and the book gives his block back as a plan" {
+  set_time_limit(120s)
+  plan = "ABCDEF-BCDEFA-CDEFAB-DEFABC-EFABCD-FABCDE"
+  tab = open_tab("/?tiles=bbbb{"-bbbb".repeat(5)}&plan={plan}")
+  expect standing(tab) == "0 empty, 72 clashes"
+  tab.click("Fit my tiles")
+  expect bench_code(tab) == "GBBG-bRRb-rGGr-gbbg-BrrB-RggR"
+  tab.click("Call the inspector")
+  wait(150ms)
+  for button in ["My plan", "Empty", cell(2, 2)] { tab.click(button) }
+  expect standing(tab) == "1 empty, 0 clashes" and tab.is_visible("Stop the search")
+  wait(30s)
+  expect tab.texts(css(".stamp")) == ["Score 36"] and tab.texts(css(".circled")) == ["6×6"]
+  expect tab.count(css(".frame, .finished")) == 0
+
+  tab.click("Remove A")
+  before = (bench_code(tab), shown_plan(tab))
+  tab.click(css("#goal-36 button"))
+  expect bench_code(tab) == "GBBG-bRRb-rGGr-gbbg-BrrB-RggR" and shown_plan(tab) == plan
+  expect read_drawing(tab, ".plan", (0, 0), (6, 6))
+    == read_drawing(tab, "#goal-36 .leaf", (0, 0), (6, 6))
+  expect standing(tab) == it_repeats
+  tab.click("Undo")
+  expect (bench_code(tab), shown_plan(tab)) == before
+}
+
+test "a floor with copies opens with the first of each in its plan" {
+  tab = open_tab("/?tiles=BRbg-BRbg-GBgr-RGrb&plan=B")
+  call_and_wait(tab)
+  tab.click(css("#goal-3 button"))
+  tab.click("My plan")
+  expect bench_code(tab) == "BRbg-BRbg-GBgr-RGrb" and shown_plan(tab) == "ACD"
 }

@@ -78,6 +78,11 @@ test "his verdict stays if the book gives back the same tiles" {
   tab = open_tab("/")
   call_and_wait(tab)
   tab.click(css("#goal-3 button"))
+  expect tab.texts(css(".stamp")) == ["Score 3"]
+
+  // Its block went in the plan, which is one step, however often it's opened.
+  tab.click(css("#goal-3 button"))
+  tab.click("Undo")
   expect tab.texts(css(".stamp")) == ["Score 3"] and tab.is_disabled("Undo")
 }
 
