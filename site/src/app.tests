@@ -119,3 +119,11 @@ test "random use breaks nothing" {
   set_time_limit(120s)
   open_tab("/").run_random_steps(150)
 }
+
+test "the rules explain plans" {
+  tab = open_tab("/")
+  tab.click("Rules and hints")
+  for words in ["A cross marks each clash.", "Fit my tiles repaints", "He ignores your plan"] {
+    expect tab.has_text(role(:dialog), words)
+  }
+}

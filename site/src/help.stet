@@ -24,6 +24,8 @@ pub view HelpButton() {
           </button>
         </header>
         <Rules/>
+        <h3>"Your plan"</h3>
+        <Plans/>
         <h3>"His clipboard"</h3>
         <MarkKey/>
         <h3>"Tricks of the trade"</h3>
@@ -56,6 +58,27 @@ view Rules() {
       "You score the area of his smallest block. If there's none, or he doesn't finish, there's no score."
     </li>
   </ol>
+}
+
+view Plans() {
+  <ul>
+    <li>
+      "Switch the room to My plan to lay out the block that you're aiming at. Pick a tile, or Empty, and click a cell. Cells follow their tiles as you paint and turn them."
+    </li>
+    <li>
+      "A cross marks each clash. The plan wraps round, so its right side meets its left and its bottom meets its top, and a clash there has a cross at both ends. A full plan with no clash repeats."
+    </li>
+    <li>
+      "Fit my tiles repaints the tiles of a full plan so that it repeats, and leaves your other tiles alone. One Undo takes it back."
+    </li>
+    <li>
+      "He ignores your plan, and may find a smaller block. Only his finished search earns a score."
+    </li>
+    <li>"Share sends your plan too, and opening a floor from the book puts its block in the plan."</li>
+    <li class="wide-only">
+      "In the plan, the arrow keys move, Enter lays the tile that you picked, 1 to 8 lay A to H, and Delete empties a cell."
+    </li>
+  </ul>
 }
 
 // Two tiles side by side, which are joined only if they match.
