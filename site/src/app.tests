@@ -115,9 +115,31 @@ test "the focus is in sight at every stop from the header to the book, and on th
   }
 }
 
+test "the focus is in sight at every stop of the plan, and at each of its rows" {
+  set_time_limit(120s)
+  (width, height) = each((1280, 560), (640, 360))
+  tab = open_tab("/?tiles=BRbr&plan=A-A-A-A-A-A")
+  tab.resize(width, height)
+  tab.focus("My plan")
+  while not tab.is_focused("Fit my tiles") {
+    tab.press("tab")
+    expect_focus_in_sight(tab, height)
+    if tab.count(css(".cell:focus")) == 0 { continue }
+    for _ in 0..6 {
+      tab.press("down")
+      expect_focus_in_sight(tab, height)
+    }
+  }
+}
+
 test "random use breaks nothing" {
   set_time_limit(120s)
   open_tab("/").run_random_steps(150)
+}
+
+test "random use of a plan breaks nothing" {
+  set_time_limit(120s)
+  open_tab("/?tiles=BRbg-GBgr-RGrb&plan=ABC-BCA-CAB").run_random_steps(80)
 }
 
 test "the rules explain plans" {

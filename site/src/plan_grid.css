@@ -1,8 +1,10 @@
 .plan { display: block; width: 100%; height: 100%; touch-action: manipulation; user-select: none; }
 
-.cell { fill: transparent; cursor: pointer; outline: none; }
-.cell.vacant { stroke: var(--muted-foreground); stroke-width: 2; stroke-dasharray: 6 6.5; }
-.cell:focus-visible { fill: #fff4; stroke: var(--foreground); stroke-width: 7; stroke-dasharray: none; }
+.cell { fill: transparent; cursor: pointer; outline: none; pointer-events: fill; }
+.cell.vacant { stroke: var(--input); stroke-width: 1.5; }
+
+/* It's dashed, so that it can't be taken for his frame. */
+.cell:focus-visible { fill: #fff4; stroke: var(--foreground); stroke-width: 7; stroke-dasharray: 17 8; }
 
 @media (hover: hover) {
   .cell:hover { fill: #fff4; }

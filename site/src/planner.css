@@ -28,5 +28,5 @@ p { margin: 0; }
 
 @container (max-width: 36rem) {
   .planner { grid-template: "controls" "plan" "outcome" / minmax(0, 1fr); }
-  .sheet { justify-self: center; width: min(100% + 1.5rem, 28rem); margin-inline: -0.75rem; aspect-ratio: 1; }
+  .sheet { justify-self: center; width: min(100% + 1.5rem, 24rem); margin-inline: -0.75rem; aspect-ratio: 1; }
 }

@@ -1,4 +1,4 @@
-import test_tabs { BrowserTab, css, open_tab, wait }
+import test_tabs { BrowserTab, css, open_blank_tab, open_tab, wait }
 import ./page_helpers {
   bench_code, call_and_wait, cell, click_edge, it_repeats, lay_plan, shown_plan, standing,
 }
@@ -179,4 +179,65 @@ test "a fit can make copies of the plan's tiles, which keep their letters" {
   tab = open_tab("/?tiles=bbbb-bbbb-bbbb")
   expect_fit(tab, "AAB-ABC", 12, "bBBb-bBBb-bBBb")
   expect_find(tab, 1, 1)
+}
+
+const six_by_six = "ABCDEF-BCDEFA-CDEFAB-DEFABC-EFABCD-FABCDE"
+
+test "all 36 cells can be seen at once on a phone, and changed by touch" {
+  set_time_limit(120s)
+  tab = open_blank_tab()
+  tab.add_touch_screen()
+  tab.resize(340, 700)
+  tab.visit("/?tiles=bbbb{"-bbbb".repeat(5)}&plan={six_by_six}")
+  expect not tab.overflows_horizontally(css("html"))
+  expect tab.bounding_box(css(".room")).height < 700.0
+  expect tab.bounding_boxes(css(".cell")).all(box => box.width >= 44.0 and box.height >= 44.0)
+  expect_all_in_room(tab)
+  tab.tap("Empty")
+  for row in 1..=6 {
+    for column in 1..=6 { tab.tap(cell(row, column)) }
+  }
+
+  expect standing(tab) == "36 empty, 0 clashes"
+}
+
+test "the largest plan and its controls fit the room in any window" {
+  set_time_limit(120s)
+  tab = open_tab("/?tiles=bbbb{"-bbbb".repeat(7)}&plan={six_by_six}")
+  for (width, height) in [(640, 360), (900, 700), (1060, 500), (1920, 500)] {
+    tab.resize(width, height)
+    expect_all_in_room(tab)
+  }
+}
+
+fn expect_all_in_room(tab: BrowserTab) {
+  room = tab.bounding_box(css(".room"))
+  for box in tab.bounding_boxes(
+    css(".cell, .clash, .planner button, .planner select, .planner p")
+  ) {
+    expect room.x <= box.x and box.x + box.width <= room.x + room.width
+    expect room.y <= box.y and box.y + box.height <= room.y + room.height
+  }
+}
+
+test "two tabs keep to their own plans, and a later visit can undo back to both" {
+  (tab, other) = (open_tab("/?tiles=BRbr&plan=xx"), open_tab("/?tiles=BRbr&plan=xx"))
+  tab.click(cell(1, 1))
+  other.click(cell(1, 2))
+  expect shown_plan(tab) == "Ax" and shown_plan(other) == "xA"
+  later = open_tab("/")
+  later.click("My plan")
+  expect shown_plan(later) == "xA"
+  later.click("Undo")
+  expect shown_plan(later) == "Ax"
+}
+
+test "calling him from the plan brings his floor into sight on a phone" {
+  tab = open_tab("/?tiles=BRbg-GBgr-RGrb&plan=ABC")
+  tab.resize(340, 700)
+  if each(false, true) { tab.click("Call the inspector") } else { tab.press_in(cell(1, 1), "i") }
+  wait(10s)
+  floor = tab.bounding_box(css(".floor"))
+  expect 0.0 <= floor.y and floor.y + floor.height <= 700.0
+  expect tab.texts(css(".tag")) == ["His smallest: 3 × 1"]
 }
