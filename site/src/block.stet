@@ -116,7 +116,22 @@ pub proof fn every_matching_grid_is_a_block(tiles: [Tile], shape: Shape, cells: 
     prove matches_at(tiles, shape, cells, cell % shape.width, cell / shape.width)
   }
 
-  // A cell's left and top sides are its neighbors' right and bottom ones.
+  two_sides_are_enough(tiles, shape, cells)
+}
+
+// Every cell's tile matches its neighbor's on that side.
+pub spec fn matches_on(side: Side, tiles: [Tile], shape: Shape, cells: [Int]) -> Bool {
+  every cell in 0..cells.size {
+    tiles[cells[cell]].accepts(side, tiles[cells[shape.neighbor(cell, side)]])
+  }
+}
+
+// A cell's left and top sides are its neighbors' right and bottom ones.
+pub proof fn two_sides_are_enough(tiles: [Tile], shape: Shape, cells: [Int]) {
+  require cells.size == shape.area() and every index in cells { 0 <= index < tiles.size }
+  require matches_on(:right, tiles, shape, cells) and matches_on(:bottom, tiles, shape, cells)
+  claim is_block(tiles, shape, cells)
+
   prove every cell in 0..cells.size {
     tiles[cells[cell]].accepts(:left, tiles[cells[shape.neighbor(cell, :left)]])
       and tiles[cells[cell]].accepts(:top, tiles[cells[shape.neighbor(cell, :top)]])

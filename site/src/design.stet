@@ -38,7 +38,8 @@ fn Design.of(tiles: [Tile], plan: Plan) -> Design? {
 pub fn Design.from_block(block: Block) -> Design? {
   claim (result is not none) == (1 <= block.tiles.size <= 8)
   claim if result is some(design) {
-    design.tiles == block.tiles and design.plan.shape == block.shape
+    design.tiles == block.tiles
+      and design.plan.shape == block.shape
       and every cell, index in block.cells { design.plan.cells[cell] == index }
   }
 
@@ -67,11 +68,17 @@ pub fn Design.link_parts(self) -> (Text, Text?) {
   (code.write(@tiles), if @plan.has_any_tile() { plan_code.write(@plan) } else { none })
 }
 
-// A link, or a reload, gives back the very design that was written down.
+// A reload gives back the very design that was written down.
 pub proof fn design_reads_back(design: Design) {
   claim Design.from_code(design.to_code()) == design
 
+  // A link does too, but for the size of an empty plan.
+  claim Design.from_parts(design.link_parts().0, design.link_parts().1) is some(linked)
+    and linked.tiles == design.tiles
+    and linked.plan == if design.plan.has_any_tile() { design.plan } else { Plan.blank() }
+
   code.reads_back(design.tiles)
+  plan_code.reads_back(design.plan)
 }
 
 pub fn Design.can_add(self) -> Bool { @tiles.size < most_tiles }
@@ -91,10 +98,9 @@ pub fn Design.apply(edit self, change: Change) {
     :remove(index) => @tiles
       == if before.size == 1 { before } else { before[..index] + before[index + 1..] }
     :lay(_, _) | :resize(_) => @tiles == before
-    :fit => @tiles.size == before.size
-      and every index in 0..before.size {
-        (@plan.is_full() and @plan.cells.has(index)) or @tiles[index] == before[index]
-      }
+    :fit => @tiles.size == before.size and every index in 0..before.size {
+      (@plan.is_full() and @plan.cells.has(index)) or @tiles[index] == before[index]
+    }
   }
 
   claim match change {

@@ -62,7 +62,7 @@ spec fn Game.has_right_visit_after(self, before: Game) -> Bool {
 // This, `undo` and `redo` return false if they had nothing to change.
 pub fn Game.adopt(edit self, design: Design) -> ignorable Bool {
   claim @design == design and result == (design != old @design)
-  claim @has_right_visit_after(old self)
+  claim if result { @has_right_visit_after(old self) } else { identical(self, old self) }
 
   if design == @design { return false }
   @history.record(@design)
@@ -117,6 +117,9 @@ fn Game.replace_design(edit self, take design: Design) {
 pub fn Game.begin_search(edit self) {
   claim @design == old @design
   claim @phase is :searching(inspection) and inspection.steps == 0
+
+  // The tiles are all that he's given, so the plan can't affect him.
+  claim @phase == :searching(Inspection(@design.tiles))
 
   @phase = :searching(Inspection(@design.tiles))
 }

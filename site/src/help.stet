@@ -74,7 +74,9 @@ view Plans() {
     <li>
       "He ignores your plan, and may find a smaller block. Only his finished search earns a score."
     </li>
-    <li>"Share sends your plan too, and opening a floor from the book puts its block in the plan."</li>
+    <li>
+      "Share sends your plan too, and opening a floor from the book puts its block in the plan."
+    </li>
     <li class="wide-only">
       "In the plan, the arrow keys move, Enter lays the tile that you picked, 1 to 8 lay A to H, and Delete empties a cell."
     </li>

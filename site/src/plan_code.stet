@@ -19,13 +19,37 @@ table letter(cell: Int?) -> Char {
 }
 
 pub fn write(plan: Plan) -> Text {
+  proved require plan.is_within(8)
+  spec lines = result.bytes.parts('-')
+  claim never panics
+  claim lines.size == plan.shape.height and every y, line in lines { spells_row(line, plan, y) }
+
   width = plan.shape.width
-  List
-    .filled_by(plan.shape.height, y => write_row(plan.cells[y * width..(y + 1) * width]))
-    .join("-")
+  var rows = List<Text>()
+  for y in 0..plan.shape.height {
+    invariant rows.size == y
+      and every done, row in rows { spells_row(row.bytes, plan, done) and not row.bytes.has('-') }
+
+    rows.push(write_row(plan.cells[y * width..(y + 1) * width]))
+  }
+
+  rows.join("-")
+}
+
+spec fn spells_row(line: [u8], plan: Plan, y: Int) -> Bool {
+  line.size == plan.shape.width and every x, byte in line {
+    is_cell(byte) and read_cell(byte) == plan.cells[y * plan.shape.width + x]
+  }
 }
 
 fn write_row(cells: [Int?]) -> Text {
+  proved require every cell in cells {
+    if cell is some(index) { 0 <= index < 8 }
+  }
+
+  claim result.size == cells.size
+  claim every x, byte in result.bytes { is_cell(byte) and read_cell(byte) == cells[x] }
+
   var row = ""
   for cell in cells { row.push_char(letter(cell)) }
   row
@@ -45,4 +69,9 @@ fn is_cell(byte: u8) -> Bool { byte is 'A'..='H' | 'x' }
 
 fn read_cell(byte: u8) -> Int? {
   if byte == 'x' { none } else { Int(byte) - 'A' }
+}
+
+pub proof fn reads_back(plan: Plan) {
+  require plan.is_within(8)
+  claim read(write(plan)) == plan
 }
