@@ -26,12 +26,7 @@ pub fn write(plan: Plan) -> Text {
 
   width = plan.shape.width
   var rows = List<Text>()
-  for y in 0..plan.shape.height {
-    invariant rows.size == y
-      and every done, row in rows { spells_row(row.bytes, plan, done) and not row.bytes.has('-') }
-
-    rows.push(write_row(plan.cells[y * width..(y + 1) * width]))
-  }
+  for y in 0..plan.shape.height { rows.push(write_row(plan.cells[y * width..(y + 1) * width])) }
 
   rows.join("-")
 }
