@@ -69,7 +69,7 @@ The ticket left these open, so they were decided here:
 
 ## What's proved
 
-Each of these holds for every set of tiles. No proof covers what a view draws.
+Each of these holds for every set of tiles, and every plan. No proof covers what a view draws.
 
 **Blocks**
 
@@ -96,24 +96,35 @@ Each of these holds for every set of tiles. No proof covers what a view draws.
 
 - A find's score, which the stamp is given, is its block's number of tiles. "No block" and "undecided" have no score (inspection.stet).
 - The search or the verdict on show is about the tiles now on the workbench, whether they came from an edit, undo, redo, a link or the book. The search leaves out just their copies. This is a rule of the one value that holds them both, so it binds any new way to change them too (game.stet).
-- Stopping him, or changing the tiles while he works, gives "undecided". Stopping him leaves his clipboard as it was. A change at any other time takes the verdict away (game.stet).
+- Stopping him, or changing the tiles while he works, gives "undecided". Stopping him leaves his clipboard as it was. A change of tiles at any other time takes the verdict away (game.stet).
+- He's given only the tiles. A change of the plan alone, even by Undo or Redo, leaves his search or his verdict exactly as it was (game.stet). That switching the room does so too is only tested.
 
 **Your tiles**
 
 - Painting, turning, adding or removing a tile changes no other tile (design.stet).
-- Undo takes back the latest change, and Redo restores it (game.stet). Going further back, or back past a reload, is only tested.
+- Undo takes back the latest change, to the tiles and the plan together, and Redo restores it. What changes nothing is no step (game.stet). Going further back, or back past a reload, is only tested.
 - The list of recent designs drops none until 1,000 have come after it (recent.stet). That each design is put on the list, and that the list is saved, is only tested.
+
+**Your plan**
+
+- A plan is said to repeat just when it's full and is a block by the same rule as his, so that every joint matches, inside and across. He never rules out its size, or calls a larger block his smallest (joints.stet).
+- A clash shows from both of its cells, and is counted once (joints.stet). Which joints clash in a plan that doesn't repeat, and the numbers in its words, are only tested, against a model and by hand.
+- After a fit, a full plan repeats. A fit changes no cell, and no tile that isn't in the plan (fit.stet, joints.stet, design.stet). Which color each group gets is only tested, against a model.
+- Every laid cell names a tile that's on the workbench. Removing a tile empties just its cells, and the others keep their tiles. Painting, turning or adding a tile changes no cell's letter (design.stet).
+- Laying or emptying a cell changes no other, and resizing keeps the top left cells and adds empty ones. Neither changes a tile (plan.stet, design.stet).
+- A design that's made from a floor has its tiles, and its block as the plan (design.stet). That the book's button opens it is only tested.
 
 **The book, and links**
 
 - The book files each floor under its own score. A floor gets in just when its score is new or it needs fewer tiles than the one that's there, and no other floor changes. The best score is the highest in the book (book.stet).
 - From the saved designs, the book has for each score that they earn a floor with the fewest tiles, and has nothing that they didn't earn. Each floor has all of its design's tiles, copies too (book.stet). That a find is saved in the first place is only tested.
-- A design's code reads back as the same design (code.stet, design.stet). Carrying it through storage or a link is only tested.
+- A design's code reads back as the same tiles and plan. So do the two parts of a link, except that a plan with no tile becomes an empty 3 × 3 (code.stet, plan_code.stet, design.stet). Carrying them through storage or a link, and refusing a bad link, is only tested.
 
 ## What's only tested
 
 - That the page draws what those rules work out: the floor, the frame, the clipboard, the score and the book. Tests read back every tile of a finished 3 × 2, 5 × 6 and 6 × 6 floor, and of all 18 pictures in a full book, and check that the drawn edges match inside and across. They check one set's dry run and attempts for clashes too, with and without a copy.
-- The words of the tag and of his report at every score, and that the tag's words fit inside it.
+- That the plan is drawn with the right tiles, letters and crosses, that it's never framed or scored, and that it can be laid by mouse, touch and keys, with all 36 cells in sight on a phone.
+- The words of the tag and of his report at every score, and that the tag's words fit inside it. That the sizes in his report have no space at which a line can break.
 - That each way of changing the tiles takes the stamp and the floor off the page, or shows "Undecided".
 - That a game with copies keeps in step with one without, size by size, and that the frame shows the right letters. The sets are drawn at random, and two more lie just either side of the end of his shift.
 - That every score can be earned at par, and the book's stars and tally. Small sizes are also compared with a brute-force model.
@@ -129,9 +140,14 @@ It's all in site/src, with tests and styles beside the files that they belong to
 
 | Part | Files |
 |-|-|
-| Rules | tile, copies, shape, block, search, inspection, marks, design, game, recent, code, hints, dry_run, book |
+| Rules | tile, copies, shape, block, search, inspection, marks, plan, joints, fit, design, game, recent, code, plan_code, hints, dry_run, book |
 | State | bench, visit, progress, commands, sharing |
-| Views | app, workbench, tile_card, room, report, remarks, pattern_book, help |
+| Views | app, workbench, tile_card, room, planner, plan_grid, report, remarks, pattern_book, help |
 | Drawings | tile_art, floor_art, portrait, props |
 
-It uses Stet's look, icons, dialog, toasts, tooltips, shortcuts and undo. Two parts that might have fitted were left: extra/data_table, since the clipboard is a map of sizes with no rows to sort or filter, and extra/zoomable, since the largest block always fits in the room.
+It uses Stet's look, icons, dialog, tabs, toasts, tooltips, shortcuts and undo. These parts might have fitted, and were left:
+
+- extra/data_table and its grid, since neither the clipboard nor the plan has rows of records to sort, filter or type into.
+- extra/sortable, since a tile is laid in any number of cells, and isn't moved from one to another.
+- widgets/list_keys, since it moves along one list, and the plan's arrows go both ways and wrap as its joints do.
+- extra/zoomable, since the largest block or plan always fits in the room.
