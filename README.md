@@ -17,6 +17,8 @@ It's written in Stet, whose pages are experimental, and has been tried only in C
 
 To aim at a floor of your own, switch the room to My plan. Pick a tile there and click cells to lay it, or pick Empty to clear them. In the grid, the arrow keys move, 1 to 8 lay A to H, and Delete empties a cell. Mend the clashes by hand, or fill every cell and press Fit my tiles.
 
+To send him straight to one size, choose it on his clipboard. Tab stops there once, the arrow keys move, and Enter or Space chooses.
+
 The pattern book has a place for each of the 18 possible scores, and a star for using no more tiles than par. Share copies a link to your tiles and plan, and Rules and hints has tricks, keys and the meaning of his marks.
 
 The browser keeps the book, and the last 1,000 designs that were on the workbench in any tab. A design is the tiles and the plan together, so a change to either counts as one. The page opens with the latest, and Undo goes back through the others. Both outlast a crash of the browser. A tab shows the latest design until you first use it, and then keeps to its own. If two tabs save within a few milliseconds of each other, one of the saves may be lost.
@@ -33,6 +35,7 @@ The browser keeps the book, and the last 1,000 designs that were on the workbenc
 - A plan is said to repeat just when it's full and every joint matches, across its opposite sides too. After Fit my tiles, it repeats.
 - Only his finished search earns a score, and the plan never affects it.
 - One Undo brings back your tiles and plan as they were.
+- A size that you choose is the first that he tries. He says that your tiles make a block of it, or make none, only when that's so.
 
 Two tiles are copies when all four edges have the same color and the same tab or notch, as the tiles now face, wherever they stand.
 
@@ -43,7 +46,7 @@ Two tiles are copies when all four edges have the same color and the same tab or
 The brief left these open, so they were decided here:
 
 - "Which way each faces" could mean an edge or a tile, and the player fixes both. Two edges match when a tab meets a notch of its color. The inspector never turns a tile, but may repeat it or leave it out.
-- A block is a rectangle of up to 6 × 6. Smaller means fewer tiles. Of two sizes with the same area, he tries the wider first.
+- A block is a rectangle of up to 6 × 6. Smaller means fewer tiles. His usual order is from the smallest up, and the wider first of two sizes with the same area.
 - If all 36 sizes are ruled out, there's no block and so no score. He doesn't say whether those tiles could cover a floor in some other way.
 - The dry run and his half-laid attempts aren't blocks, and are never framed or scored as one.
 - Par is the fewest tiles that are known to earn each score. A one-off search of all sets of up to five tiles found none that beats it, but that isn't proved.
@@ -66,6 +69,22 @@ The ticket left these open, so they were decided here:
 - An empty plan's size is saved, though a link doesn't carry it.
 - A link with a plan and no tiles is refused.
 - Digits lay tiles, and letters don't, since B, F and G already pick up tools.
+
+## Choosing a size
+
+- Choosing a size on his clipboard calls him afresh, as Call the inspector does, and he tries that size first. While he searches, choosing does nothing.
+- While he's on it, his report says "He's trying 4 × 4 first, as you asked."
+- If your tiles make a block of that size, it's in the room as soon as he has it, and his report says "Your tiles make a block of 4 × 4."
+- If they make none, he crosses it off at once, and his report says "Your tiles make no block of 4 × 4."
+- He goes on through the other sizes in his usual order, and doesn't try that one again.
+- Either sentence stays until the tiles change or he's called again. If he's stopped, or his shift ends, before he has settled that size, he says neither.
+- It's a visit like any other. You can stop him, it ends with his stamp, and it counts for the book. It has one shift, so a hard size can use up steps that he needed for a smaller one, and leave him undecided.
+- The choice is for that visit alone. It isn't saved or shared, and is no step for Undo.
+
+The ticket left these open, so they were decided here:
+
+- A block of your size isn't called his smallest, circled or scored until he has ruled out every size that usually comes before it. Until then it's tagged "As you asked" and doesn't spread, and its size has a mark of its own, "has a block". It keeps that mark if he finds a smaller block.
+- He rests on that block for two seconds, so that you can see it, unless it's 1 × 1. It stays in the room while he goes on, and if he ends undecided. His smallest block then takes its place.
 
 ## What's proved
 
