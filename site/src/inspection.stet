@@ -1,8 +1,9 @@
-// The inspector's whole job: to search every shape, smallest first, and give a verdict.
+// The inspector's whole job: to search every shape, smallest first, and give a verdict. The player
+// may ask him to try one shape ahead of its turn.
 import ./block { Block, is_ruled_out, stays_ruled_out }
 import ./copies { a_later_copy_is_left_out, without_copies }
 import ./search { Search, progress_adds_up }
-import ./shape { Shape, comes_before, smallest_first }
+import ./shape { Shape, comes_before, is_tried_before, search_order }
 import ./tile { Tile }
 
 // He goes home after this many steps. Few sets need a hundredth of it, but some need far more.
@@ -34,26 +35,43 @@ pub fn Verdict.score(self) -> Int? {
 
 // He works on the first of each tile alone, so a copy can't cost him a step.
 pub type Inspection {
+  pub readonly asked: Shape?,
   shapes: List<Shape>,
   // How many of the shapes come before the one that's being searched.
   position: Int = 0,
   pub readonly search: Search,
+  // A block of the shape that was asked for, once he has left it to look for a smaller one.
+  kept: Block? = none,
   pub readonly steps: Int = 0,
 }
   claim every shape: Shape { @shapes.has(shape) }
   claim every later in 0..@shapes.size {
-    every earlier in 0..later { comes_before(@shapes[earlier], @shapes[later]) }
+    every earlier in 0..later { is_tried_before(@asked, @shapes[earlier], @shapes[later]) }
   }
   claim 0 <= @position < @shapes.size and @search.shape == @shapes[@position]
-  claim every earlier in 0..@position { is_ruled_out(@search.tiles, @shapes[earlier]) }
+  claim every earlier in 0..@position {
+    @kept?.shape == @shapes[earlier] or is_ruled_out(@search.tiles, @shapes[earlier])
+  }
+  claim if @kept is some(block) {
+    block.tiles == @search.tiles
+      and @asked == block.shape
+      and comes_before(@search.shape, block.shape)
+  }
   claim 0 <= @steps <= steps_in_a_shift
 
-pub fn Inspection.new(tiles: [Tile]) -> Inspection {
+pub fn Inspection.new(tiles: [Tile], asked: Shape? = none) -> Inspection {
   claim result.search.tiles == without_copies(tiles)
   claim result.steps == 0 and result.can_go_on()
+  claim result.asked == asked and result.ruled_out().is_empty()
+  claim result.search.shape == (asked else Shape { width: 1, height: 1 })
 
-  shapes = smallest_first()
-  Inspection { search: Search(without_copies(tiles), shapes[0]), shapes }
+  shapes = search_order(asked)
+  Inspection { asked, search: Search(without_copies(tiles), shapes[0]), shapes }
+}
+
+// The smallest block that he has come across so far.
+fn Inspection.best_block(self) -> Block? {
+  if @search.block() is some(block) { block } else { @kept }
 }
 
 // What he can say so far. It's undecided until the search has finished.
@@ -66,8 +84,8 @@ pub fn Inspection.verdict(self) -> Verdict {
   claim (result is :undecided) == not @is_finished()
   claim if not @is_finished() { result.score() is none }
 
-  if @search.block() is some(block) { return :smallest(Finding { block }) }
-  if @is_finished() { :no_block } else { :undecided }
+  if not @is_finished() { return :undecided }
+  if @best_block() is some(block) { :smallest(Finding { block }) } else { :no_block }
 }
 
 // His verdict, in terms of the tiles that he was given. Its block has all of them, copies too.
@@ -92,9 +110,11 @@ pub fn Inspection.verdict_on(self, tiles: [Tile]) -> Verdict {
   }
 }
 
+// No shape is left to try, or none that could beat the block that he has.
 pub fn Inspection.is_finished(self) -> Bool {
-  @search.laid.size == @search.shape.area()
-    or (@search.is_exhausted() and @position == @shapes.size - 1)
+  if not @search.is_settled() { return false }
+  next = @shapes.get(@position + 1) else return true
+  @best_block() is some(best) and best.shape.rank() < next.rank()
 }
 
 pub fn Inspection.can_go_on(self) -> Bool { @steps < steps_in_a_shift and not @is_finished() }
@@ -102,19 +122,20 @@ pub fn Inspection.can_go_on(self) -> Bool { @steps < steps_in_a_shift and not @i
 pub fn Inspection.ruled_out(self) -> List<Shape> {
   claim every shape in result { is_ruled_out(@search.tiles, shape) }
 
-  @shapes[..if @search.is_exhausted() { @position + 1 } else { @position }]
+  from = if @kept is none { 0 } else { 1 }
+  @shapes[from..if @search.is_exhausted() { @position + 1 } else { @position }]
 }
 
 // He has moved on to a later shape, or to a later arrangement of the same one.
 pub spec fn Inspection.is_past(self, earlier: Inspection) -> Bool {
-  comes_before(earlier.search.shape, @search.shape)
+  is_tried_before(@asked, earlier.search.shape, @search.shape)
     or (@search.shape == earlier.search.shape and @search.is_past(earlier.search))
 }
 
 // Takes that many steps, unless he finishes first or his shift ends.
 pub fn Inspection.advance(edit self, step_count: Int) {
   claim never panics
-  claim @search.tiles == old @search.tiles
+  claim @search.tiles == old @search.tiles and @asked == old @asked
   claim old @steps <= @steps <= old @steps + max(step_count, 0)
   claim if @can_go_on() { @steps == old @steps + max(step_count, 0) }
 
@@ -130,7 +151,8 @@ pub fn Inspection.advance(edit self, step_count: Int) {
 
     if not @can_go_on() { return }
     @steps += 1
-    if @search.is_exhausted() {
+    if @search.is_settled() {
+      @kept = @best_block()
       @position += 1
       @search = Search(@search.tiles, @shapes[@position])
     } else {
@@ -142,7 +164,7 @@ pub fn Inspection.advance(edit self, step_count: Int) {
 }
 
 // A whole shift's work, all at once.
-pub fn inspect(tiles: [Tile]) -> Inspection {
+pub fn inspect(tiles: [Tile], asked: Shape? = none) -> Inspection {
   claim terminates
   claim never panics
   claim result.search.tiles == without_copies(tiles)
@@ -150,7 +172,7 @@ pub fn inspect(tiles: [Tile]) -> Inspection {
   // A player who lets him work is never denied a verdict because he went home early.
   claim if result.verdict() is :undecided { result.steps == 3_000_000 }
 
-  var inspection = Inspection(tiles)
+  var inspection = Inspection(tiles, asked)
   inspection.advance(steps_in_a_shift)
   inspection
 }
@@ -165,24 +187,25 @@ pub proof fn score_is_never_too_high(finding: Finding, rival: Block) {
 
 // Wherever a later copy of a tile stands, he does the same work with it as without it, and says the
 // same. So it can't cost a score, however little of his shift is to spare.
-pub proof fn a_copy_changes_nothing(tiles: [Tile], at: Int, others: [Tile]) {
+pub proof fn a_copy_changes_nothing(tiles: [Tile], at: Int, others: [Tile], asked: Shape?) {
   require 0 <= at < tiles.size and tiles[..at].has(tiles[at])
   require others == tiles.without(at)
 
-  spec with_copy = inspect(tiles)
-  spec without_copy = inspect(others)
+  spec with_copy = inspect(tiles, asked)
+  spec without_copy = inspect(others, asked)
   claim with_copy.steps == without_copy.steps and with_copy.ruled_out() == without_copy.ruled_out()
   claim with_copy.verdict() == without_copy.verdict()
   claim with_copy.verdict_on(tiles).score() == without_copy.verdict_on(others).score()
 
   // The page takes his steps a few at a time, from this same start.
-  claim Inspection(tiles) == Inspection(others)
+  claim Inspection(tiles, asked) == Inspection(others, asked)
 
   a_later_copy_is_left_out(tiles, at, others)
 }
 
-// Removing the first of two copies can change the order of the tiles, and so how long he takes. It
-// can't change what he decides, if he finishes both times.
+// Removing the first of two copies can change the order of the tiles, and asking for a shape
+// changes the order of the shapes. Either can change how long he takes. Neither can change what he
+// decides, if he finishes both times.
 pub proof fn order_changes_no_decision(first: Inspection, second: Inspection) {
   require every tile: Tile {
     first.search.tiles.has(tile) == second.search.tiles.has(tile)
@@ -190,7 +213,7 @@ pub proof fn order_changes_no_decision(first: Inspection, second: Inspection) {
 
   require first.is_finished() and second.is_finished()
   claim first.verdict().score() == second.verdict().score()
-  claim first.search.shape == second.search.shape
+  claim first.best_block()?.shape == second.best_block()?.shape
 
   prove every shape: Shape {
     is_ruled_out(first.search.tiles, shape) == is_ruled_out(second.search.tiles, shape)

@@ -1,4 +1,5 @@
-import ./helpers { endless_code, tiles_of }
+import ./helpers { endless_code, par_codes, tiles_of }
+import ./shape { largest, smallest_first }
 import ./tile { Edge, Glaze }
 
 test "a checkerboard scores 4, once the six shapes before it are ruled out" {
@@ -105,4 +106,67 @@ test "removing the first of two copies reorders the tiles, which can outlast his
   expect inspect(tiles_of("RbGB-{others}-RbGB")).verdict().score() == 25
   expect inspect(tiles_of("RbGB-{others}")).verdict().score() == 25
   expect inspect(tiles_of("{others}-RbGB")).verdict() is :undecided
+}
+
+// The shapes that he settles, in turn, written as 10 × width + height.
+fn shapes_tried(code: Str, width: Int, height: Int) -> List<Int> {
+  var inspection = Inspection(tiles_of(code), Shape { width, height }), tried = List<Int>()
+  while inspection.can_go_on() {
+    inspection.advance(1)
+    shape = inspection.search.shape
+    if inspection.search.is_settled() { tried.push(10 * shape.width + shape.height) }
+  }
+
+  tried
+}
+
+test "he tries the shape that's asked for first, and never again" {
+  (stripes, checks) = ("BRbg-GBgr-RGrb", "BBrr-RRbb")
+  expect shapes_tried(stripes, 2, 2) == [22, 11, 21, 12, 31]
+  expect shapes_tried(stripes, 2, 1) == [21, 11, 12, 31]
+  expect shapes_tried(stripes, 1, 1) == [11, 21, 12, 31]
+  expect shapes_tried(stripes, 6, 6) == [66, 11, 21, 12, 31]
+  expect shapes_tried(checks, 2, 2) == [22, 11, 21, 12, 31, 13, 41]
+  expect shapes_tried("RbrB", 1, 1) == [11]
+}
+
+test "a block that was asked for earns nothing until every shape before it is ruled out" {
+  var inspection = Inspection(tiles_of("BBrr-RRbb"), Shape { width: 2, height: 2 })
+  while inspection.ruled_out().size < 6 {
+    expect inspection.verdict() is :undecided
+    inspection.advance(1)
+  }
+
+  expect inspection.verdict().score() == 4
+}
+
+// The book finds its floors again without being asked for a shape, so it mustn't need more steps.
+test "whichever shape is asked for, he finds the usual floor, and in no fewer steps" {
+  set_time_limit(120s)
+  tiles = tiles_of(each(par_codes[..15] + ["bbbb", "BRbg-GBgr", "GBBG-bRRb-rGGr-gbbg-BrrB-RggR"]))
+  usual = inspect(tiles)
+  for shape in smallest_first() {
+    inspection = inspect(tiles, shape)
+    expect inspection.verdict() == usual.verdict()
+    if usual.search.shape == shape or usual.ruled_out().has(shape) {
+      expect inspection.steps == usual.steps
+      expect inspection.ruled_out().sorted_by(other => other.rank()) == usual.ruled_out()
+    } else {
+      expect inspection.steps > usual.steps
+    }
+  }
+}
+
+test "the shape that's asked for comes out of the same shift" {
+  set_time_limit(120s)
+
+  // These are the same tiles. He needs 2,999,986 steps for the first order, and 3,001,736 for the
+  // second.
+  just_in_time = tiles_of("GbGB-bbRB-RbBg-GbrB-bbrB-gGBB-RbGB")
+  too_late = tiles_of("GbGB-bbRB-gGBB-RbBg-bbrB-GbrB-RbGB")
+  five = Shape { width: 5, height: 5 }
+  expect inspect(just_in_time, five).steps == 2_999_986
+  expect inspect(just_in_time, five).verdict().score() == 25
+  expect inspect(just_in_time, largest).verdict() is :undecided
+  expect inspect(too_late, five).verdict() is :undecided
 }

@@ -58,6 +58,9 @@ pub fn Search.is_exhausted(self) -> Bool {
   @laid.is_empty() and @next == @tiles.size
 }
 
+// It has a block, or has shown that there's none.
+pub fn Search.is_settled(self) -> Bool { @laid.size == @shape.area() or @is_exhausted() }
+
 // The tile that's in a cell, or for the first empty cell, the one to try there.
 spec fn Search.choice(self, cell: Int) -> Int {
   if cell < @laid.size { @laid[cell] } else { @next }

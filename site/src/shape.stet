@@ -47,7 +47,14 @@ pub spec fn comes_before(first: Shape, second: Shape) -> Bool {
   first_area < second_area or (first_area == second_area and first.width > second.width)
 }
 
-// Every shape, once each, in the order that the inspector tries them.
+// A shape that the player has asked for comes ahead of all the others, which keep their order.
+pub spec fn is_tried_before(asked: Shape?, first: Shape, second: Shape) -> Bool {
+  asked != second and (asked == first or comes_before(first, second))
+}
+
+pub fn Shape.rank(self) -> (Int, Int) { (@area(), -@width) }
+
+// Every shape, once each, in the inspector's usual order.
 pub fn smallest_first() -> List<Shape> {
   claim every shape: Shape { result.has(shape) }
   claim every later in 0..result.size {
@@ -66,7 +73,18 @@ pub fn smallest_first() -> List<Shape> {
     }
   }
 
-  shapes.sort_by(shape => (shape.area(), -shape.width))
+  shapes.sort_by(shape => shape.rank())
 
   shapes
+}
+
+// Every shape, once each, in the order that he tries them on one visit.
+pub fn search_order(asked: Shape?) -> List<Shape> {
+  claim every shape: Shape { result.has(shape) }
+  claim every later in 0..result.size {
+    every earlier in 0..later { is_tried_before(asked, result[earlier], result[later]) }
+  }
+
+  first = asked else return smallest_first()
+  [first] + smallest_first().filter(shape => shape != first)
 }
