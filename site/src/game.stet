@@ -1,10 +1,10 @@
 // The player's design and the inspector's visit. They're one value, so that no handler can
 // change the tiles and leave him talking about the old ones.
 import extra/undo { History }
-import ./block { is_ruled_out }
+import ./block { is_ruled_out, stays_ruled_out }
 import ./copies { without_copies }
 import ./design { Design }
-import ./inspection { Inspection, Verdict }
+import ./inspection { Answer, Inspection, Verdict }
 import ./shape { Shape }
 
 // He's `interrupted` if the tiles were changed while he was searching.
@@ -49,6 +49,30 @@ pub fn Game.verdict(self) -> Verdict? {
     :away | :searching(_) => none
     :interrupted => Verdict.undecided
     :reported(inspection) => inspection.verdict_on(@design.tiles)
+  }
+}
+
+// What's on show about the size that the player chose, in terms of the tiles on the workbench.
+pub fn Game.answer(self) -> Answer? {
+  claim match @phase {
+    :away | :interrupted => result is none
+    :searching(inspection) | :reported(inspection) => match inspection.answer() {
+      none => result is none
+      some(:made(his)) => result == Answer.made(his.made_from(@design.tiles))
+      some(:unmade(shape)) => result == Answer.unmade(shape)
+    }
+  }
+
+  claim if result is some(:made(block)) { block.tiles == @design.tiles }
+  claim if result is some(:unmade(shape)) { is_ruled_out(@design.tiles, shape) }
+
+  :searching(inspection) | :reported(inspection) = @phase else return none
+  match try inspection.answer() {
+    :made(block) => Answer.made(block.made_from(@design.tiles))
+    :unmade(shape) => {
+      proof stays_ruled_out(inspection.search.tiles, @design.tiles, shape)
+      Answer.unmade(shape)
+    }
   }
 }
 
@@ -116,12 +140,30 @@ fn Game.replace_design(edit self, take design: Design) {
 
 pub fn Game.begin_search(edit self) {
   claim @design == old @design
-  claim @phase is :searching(inspection) and inspection.steps == 0
+  claim @phase is :searching(inspection) and inspection.steps == 0 and inspection.asked is none
 
   // The tiles are all that he's given, so the plan can't affect him.
   claim @phase == :searching(Inspection(@design.tiles))
 
   @phase = :searching(Inspection(@design.tiles))
+}
+
+// Calls him afresh, to try that shape first. Returns false if he's already searching.
+pub fn Game.ask_for(edit self, shape: Shape) -> ignorable Bool {
+  claim result == (old @phase is not :searching(_))
+  claim if result {
+    identical(self, Game { ..old self, phase: :searching(Inspection(@design.tiles, shape)) })
+  } else {
+    identical(self, old self)
+  }
+
+  claim if result {
+    @phase is :searching(inspection) and inspection.steps == 0 and inspection.search.shape == shape
+  }
+
+  if @phase is :searching(_) { return false }
+  @phase = :searching(Inspection(@design.tiles, shape))
+  true
 }
 
 // He reports whatever he knows by now.
@@ -136,7 +178,7 @@ pub fn Game.stop_search(edit self) {
   if @phase is :searching(inspection) { @phase = :reported(inspection) }
 }
 
-// Takes up to that many steps, but pauses once a shape has been ruled out, so that it can be seen.
+// Takes up to that many steps, but pauses once a shape has been settled, so that it can be seen.
 pub fn Game.continue_search(edit self, step_count: Int) {
   require step_count > 0
   claim @design == old @design
@@ -150,11 +192,13 @@ pub fn Game.continue_search(edit self, step_count: Int) {
     @phase == old @phase
   }
 
+  claim if (old self).answer() is some(answer) { @answer() == answer }
+
   :searching(so_far) = @phase else return
   var inspection = copy so_far
   for _ in 0..step_count {
     inspection.advance(1)
-    if inspection.search.is_exhausted() { break }
+    if inspection.search.is_settled() { break }
   }
 
   @phase = if inspection.can_go_on() { :searching(inspection) } else { :reported(inspection) }

@@ -1,19 +1,20 @@
 import ./helpers { par_codes }
 import ./inspection { steps_in_a_shift }
 import ./marks { Mark, mark_for }
-import ./shape { smallest_first }
+import ./shape { largest, smallest_first }
 
-// Each set of tiles has a different verdict, which was worked out by hand.
-table Sample | code: Str                | stamp: Str {
-  plain      | "BRbr"                   | "1"
-  stripes    | "BRbg-GBgr-RGrb"         | "3"
-  planned    | "BRbg-GBgr-RGrb/ABC-ABC" | "3"
-  clashes    | "BRbg-GBgr-RGrb/A"       | "3"
-  checks     | "BBrr-RRbb"              | "4"
-  clashing   | "BBBB"                   | "no block"
+// Each set of tiles has a different verdict, which was worked out by hand. It makes a block of just
+// those sizes whose sides are multiples of its period's.
+table Sample | code: Str                | stamp: Str | period: (Int, Int) {
+  plain      | "BRbr"                   | "1"        | (1, 1)
+  stripes    | "BRbg-GBgr-RGrb"         | "3"        | (3, 1)
+  planned    | "BRbg-GBgr-RGrb/ABC-ABC" | "3"        | (3, 1)
+  clashes    | "BRbg-GBgr-RGrb/A"       | "3"        | (3, 1)
+  checks     | "BBrr-RRbb"              | "4"        | (2, 2)
+  clashing   | "BBBB"                   | "no block" | (7, 7)
 }
 
-type Step = adopt(Sample) | undo | redo | call | stop | finish
+type Step = adopt(Sample) | undo | redo | call | ask(Shape) | stop | settle_one | finish
 
 fn design_of(sample: Sample) -> Design {
   Design.from_code(sample.code) else panic("the test has a bad code")
@@ -28,9 +29,22 @@ fn shown(game: Game) -> Text {
   }
 }
 
+// The size that he has answered for, and whether it has a block.
+fn answer_shown(game: Game) -> (Shape, Bool)? {
+  game.answer().map(answer => match answer {
+    :made(block) => (block.shape, true)
+    :unmade(shape) => (shape, false)
+  })
+}
+
+fn has_block(sample: Sample, shape: Shape) -> Bool {
+  shape.width % sample.period.0 == 0 and shape.height % sample.period.1 == 0
+}
+
 test "a game agrees with a plain list of designs" (steps: List<Step>) {
   var game = Game(design_of(:stripes), [])
   var samples: List<Sample> = [:stripes], at = 0, expected = "nothing"
+  var asked: Shape? = none, is_answered = false
   for step in steps {
     (was_code, was_searching) = (samples[at].code, expected == "searching")
     match step {
@@ -53,6 +67,22 @@ test "a game agrees with a plain list of designs" (steps: List<Step>) {
       :call => {
         game.begin_search()
         expected = "searching"
+        asked = none
+      }
+      :ask(shape) => {
+        expect game.ask_for(shape) == not was_searching
+        expected = "searching"
+        if not was_searching {
+          asked = shape
+          is_answered = false
+        }
+      }
+      :settle_one => {
+        game.continue_search(steps_in_a_shift)
+        if was_searching {
+          is_answered = true
+          if game.phase is :reported(_) { expected = samples[at].stamp }
+        }
       }
       :stop => {
         game.stop_search()
@@ -61,15 +91,21 @@ test "a game agrees with a plain list of designs" (steps: List<Step>) {
       :finish => {
         // He pauses after each of the 36 sizes.
         for _ in 0..36 { game.continue_search(steps_in_a_shift) }
-        if was_searching { expected = samples[at].stamp }
+        if was_searching {
+          is_answered = true
+          expected = samples[at].stamp
+        }
       }
     }
 
     if samples[at].code.cut('/').0 != was_code.cut('/').0 {
       expected = if was_searching { "undecided" } else { "nothing" }
+      asked = none
     }
 
     expect game.design.to_code() == samples[at].code and shown(game) == expected
+    answered = if is_answered { asked } else { none }
+    expect answer_shown(game) == answered.map(shape => (shape, has_block(samples[at], shape)))
   }
 }
 
@@ -131,4 +167,43 @@ test "a copy tips no set over the end of his shift, either way" {
     ("GbGB-bbRB-gGBB-RbBg-bbrB-GbrB-RbGB", "undecided"),
   )
   expect expect_same_visit(words_of(code), words_of("GbGB-{code}")) == stamp
+}
+
+fn ask(code: Str, shape: Shape) -> Game {
+  var game = Game(Design.from_code(code) else panic("the test has a bad code"), [])
+  game.ask_for(shape)
+  game
+}
+
+test "every size gets the right answer, which stays to the end of the visit" {
+  sample = each(Sample.all)
+  for shape in smallest_first() {
+    var game = ask(sample.code, shape)
+    expect game.answer() is none
+    while game.phase is :searching(_) {
+      game.continue_search(steps_in_a_shift)
+      expect answer_shown(game) == (shape, has_block(sample, shape))
+    }
+
+    expect shown(game) == sample.stamp
+  }
+}
+
+test "a size with a block is marked as one, and circled only if it proves the smallest" {
+  (shape, last_mark) = each((Shape { width: 3, height: 1 }, Mark.circled), (largest, Mark.made))
+  var game = ask(Sample.stripes.code, shape), marks = List<Mark>()
+  while game.phase is :searching(_) {
+    game.continue_search(steps_in_a_shift)
+    :searching(inspection) | :reported(inspection) = game.phase else panic("he has gone")
+    marks.push(mark_for(shape, inspection))
+  }
+
+  expect marks.pop() == last_mark
+  expect marks.size >= 3 and marks.all(mark => mark == :made)
+}
+
+test "a block that was asked for names the first of each copy on the workbench" {
+  var game = ask("BRbg-BRbg-GBgr-GBgr-RGrb", Shape { width: 6, height: 1 })
+  game.continue_search(steps_in_a_shift)
+  expect game.answer() is some(:made(block)) and block.cells == [0, 2, 4, 0, 2, 4]
 }

@@ -33,6 +33,9 @@ pub fn Verdict.score(self) -> Int? {
   }
 }
 
+// What he has found out about the shape that he was asked to try first.
+pub type Answer = made(Block) | unmade(Shape)
+
 // He works on the first of each tile alone, so a copy can't cost him a step.
 pub type Inspection {
   pub readonly asked: Shape?,
@@ -110,6 +113,23 @@ pub fn Inspection.verdict_on(self, tiles: [Tile]) -> Verdict {
   }
 }
 
+// He has no answer until he has settled the shape that was asked for.
+pub fn Inspection.answer(self) -> Answer? {
+  claim match result {
+    some(:made(block)) => @asked == block.shape and block.tiles == @search.tiles
+    some(:unmade(shape)) => @asked == shape and is_ruled_out(@search.tiles, shape)
+    none => @asked is none or (@asked == @search.shape and not @search.is_settled())
+  }
+
+  shape = try @asked
+  if shape != @search.shape {
+    return if @kept is some(block) { Answer.made(block) } else { Answer.unmade(shape) }
+  }
+
+  if @search.block() is some(block) { return Answer.made(block) }
+  if @search.is_exhausted() { Answer.unmade(shape) } else { none }
+}
+
 // No shape is left to try, or none that could beat the block that he has.
 pub fn Inspection.is_finished(self) -> Bool {
   if not @search.is_settled() { return false }
@@ -138,6 +158,8 @@ pub fn Inspection.advance(edit self, step_count: Int) {
   claim @search.tiles == old @search.tiles and @asked == old @asked
   claim old @steps <= @steps <= old @steps + max(step_count, 0)
   claim if @can_go_on() { @steps == old @steps + max(step_count, 0) }
+
+  claim if (old self).answer() is some(answer) { @answer() == answer }
 
   // No step is spent standing still or going back, and once he has stopped nothing changes.
   claim if step_count > 0 and old @can_go_on() {
@@ -195,6 +217,7 @@ pub proof fn a_copy_changes_nothing(tiles: [Tile], at: Int, others: [Tile], aske
   spec without_copy = inspect(others, asked)
   claim with_copy.steps == without_copy.steps and with_copy.ruled_out() == without_copy.ruled_out()
   claim with_copy.verdict() == without_copy.verdict()
+    and with_copy.answer() == without_copy.answer()
   claim with_copy.verdict_on(tiles).score() == without_copy.verdict_on(others).score()
 
   // The page takes his steps a few at a time, from this same start.

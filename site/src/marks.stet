@@ -1,12 +1,13 @@
 // What the inspector writes beside each size on his clipboard.
 import ./block { is_ruled_out }
 import ./inspection { Inspection }
-import ./shape { Shape, comes_before }
+import ./shape { Shape, comes_before, is_tried_before }
 
 pub table Mark | meaning: Str {
   untried      | "not tried"
   open         | "not settled"
   crossed      | "ruled out"
+  made         | "has a block"
   circled      | "the smallest block"
 }
 
@@ -14,16 +15,25 @@ pub fn mark_for(shape: Shape, inspection: Inspection) -> Mark {
   spec verdict = inspection.verdict()
   claim if result == :crossed { is_ruled_out(inspection.search.tiles, shape) }
   claim (result == :circled) == (verdict is :smallest(finding) and finding.block.shape == shape)
+  claim (result == :made or (result == :circled and inspection.asked == shape))
+    == (inspection.answer() is some(:made(block)) and block.shape == shape)
 
-  // The clipboard leaves out nothing that his verdict rests on.
-  claim if comes_before(shape, inspection.search.shape) or verdict is :no_block {
+  // The clipboard leaves out nothing that his verdict, his answer or his count rests on.
+  claim if verdict is :no_block { result == :crossed }
+  claim if verdict is :smallest(finding) and comes_before(shape, finding.block.shape) {
     result == :crossed
   }
+  claim if is_tried_before(inspection.asked, shape, inspection.search.shape) and result != :crossed {
+    inspection.asked == shape and result is :made | :circled
+  }
+  claim if inspection.answer() is some(:unmade(asked)) and asked == shape { result == :crossed }
+  claim (result == :crossed) == inspection.ruled_out().has(shape)
 
   // It says nothing of a size that he hasn't come to.
-  claim (result == :untried) == comes_before(inspection.search.shape, shape)
+  claim (result == :untried) == is_tried_before(inspection.asked, inspection.search.shape, shape)
 
   if inspection.ruled_out().has(shape) { return :crossed }
-  if shape != inspection.search.shape { return :untried }
-  if inspection.is_finished() { :circled } else { :open }
+  if inspection.verdict() is :smallest(finding) and finding.block.shape == shape { return :circled }
+  if inspection.answer() is some(:made(block)) and block.shape == shape { return :made }
+  if shape == inspection.search.shape { :open } else { :untried }
 }

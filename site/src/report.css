@@ -85,6 +85,7 @@ dt, dd { margin: 0; color: inherit; }
 
 .crossed { color: #7d726b; background: linear-gradient(to top left, #0000 46%, #c0432d 48% 52%, #0000 54%); }
 .open { background: #f4d074; }
+.made { background: #cfe0f5; color: #1f4f8f; font-weight: 700; }
 .circled { background: #1f4f8f; color: #fff; font-weight: 700; }
 
 @media (max-width: 74rem) {
