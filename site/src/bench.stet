@@ -3,6 +3,7 @@ import storage
 import ./design { Change, Design, Tool }
 import ./game { Game }
 import ./recent { Recent }
+import ./shape { Shape }
 
 pub table Scene | label: Str {
   floor         | "The floor"
@@ -75,6 +76,14 @@ pub fn begin_search() {
   @is_in_use = true
   @scene = :floor
   @game.begin_search()
+}
+
+// Returns false if he's already searching.
+pub fn ask_for(shape: Shape) -> Bool {
+  if not @game.ask_for(shape) { return false }
+  @is_in_use = true
+  @scene = :floor
+  true
 }
 
 pub fn continue_search(step_count: Int) { @game.continue_search(step_count) }

@@ -2,6 +2,7 @@
 import widgets/shortcuts { Command }
 import ./bench
 import ./design { Tool }
+import ./shape { Shape }
 import ./visit
 
 pub type Action = pick_up(Tool) | call_or_stop | undo | redo
@@ -29,6 +30,10 @@ pub fn call_or_stop() {
   if visit.phase is :searching(_) { return bench.stop_search() }
   bench.begin_search()
   Window.scroll_into_view("scene")
+}
+
+pub fn ask_for(shape: Shape) {
+  if bench.ask_for(shape) { Window.scroll_into_view("scene") }
 }
 
 // The focus goes too, so that Tab carries on from what's on the screen.

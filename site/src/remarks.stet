@@ -1,6 +1,6 @@
 // What the inspector says, and how he feels about it.
 import ./game { Phase }
-import ./inspection { Finding, Inspection, steps_in_a_shift }
+import ./inspection { Answer, Finding, Inspection, steps_in_a_shift }
 import ./shape { largest }
 
 pub type Mood = stern | peering | smug | wary | rattled | outwitted | weary
@@ -15,16 +15,27 @@ pub fn remark_on(phase: Phase) -> Remark {
       quip: "I can't abide a floor that repeats too soon.",
       detail: "Design your tiles, and then call him. You score a point for each tile in the smallest repeating block that he can make from them.",
     }
-    :searching(_) => Remark {
-      mood: :peering,
-      quip: "Hmm. Hmmmm.",
-      detail: "He's trying every size of block, from the smallest up.",
-    }
+    :searching(inspection) => Remark { mood: :peering, quip: "Hmm. Hmmmm.", detail: doing(inspection) }
     :interrupted => undecided(
       "You've changed them under my very nose!",
       "The tiles changed before he had finished.",
     )
     :reported(inspection) => report_on(inspection)
+  }
+}
+
+fn doing(inspection: Inspection) -> Text {
+  if inspection.asked is some(shape) and inspection.answer() is none {
+    return "He's trying {shape.label()} first, as you asked."
+  }
+
+  "He's trying every size of block, from the smallest up."
+}
+
+pub fn words_for(answer: Answer) -> Text {
+  match answer {
+    :made(block) => "Your tiles make a block of {block.shape.label()}."
+    :unmade(shape) => "Your tiles make no block of {shape.label()}."
   }
 }
 

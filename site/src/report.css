@@ -29,6 +29,7 @@
 
 .speech p { margin: 0; }
 .speech .quip { margin-bottom: 0.4rem; font: italic 600 1.25rem/1.2 var(--font-heading); }
+.speech .answer { margin-bottom: 0.2rem; font-size: 0.9rem; font-weight: 700; }
 .detail { font-size: 0.9rem; color: var(--muted-foreground); }
 
 .stamp {
@@ -50,23 +51,43 @@
 
 .clipboard {
   position: relative;
-  display: grid;
-  grid-template: repeat(6, 1.5rem) / repeat(6, 1.95rem);
-  gap: 1px;
   margin: 0.4rem 0 0;
-  padding: 0.7rem 0.3rem 0.3rem;
+  padding: 0.5rem 0.3rem 0.3rem;
   border: 6px solid #a97b4f;
   border-radius: 9px;
   background: #fffcf4;
   color: var(--grout);
   font-size: 0.72rem;
-  list-style: none;
 }
 
 /* The clip. */
 .clipboard::before { content: ""; position: absolute; inset: -11px 35% auto; height: 17px; border-radius: 6px 6px 2px 2px; background: linear-gradient(#d5d5d2, #8d8d8a); }
 
-.clipboard li { display: grid; place-items: center; margin: 0; border-radius: 0.75rem; }
+.clipboard p { margin: 0; font-weight: 600; line-height: 1.2rem; text-align: center; }
+.clipboard ol { display: grid; grid-template: repeat(6, 1.5rem) / repeat(6, 1.95rem); gap: 2px; margin: 0; padding: 0; list-style: none; }
+.clipboard li { display: grid; margin: 0; border-radius: 5px; }
+.clipboard li.circled, dt.circled { border-radius: 0.75rem; }
+
+.clipboard button {
+  min-height: 0;
+  padding: 0;
+  border: 1px solid #a97b4f;
+  border-radius: inherit;
+  background: none;
+  color: inherit;
+  font: inherit;
+  text-align: center;
+  cursor: pointer;
+  touch-action: manipulation;
+}
+
+.clipboard button:focus-visible { outline: 2px solid var(--grout); outline-offset: 1px; }
+.clipboard button[aria-disabled="true"] { border-color: #0000; opacity: 1; cursor: default; }
+.clipboard:has([aria-disabled="true"]) p { opacity: 0.45; }
+
+@media (hover: hover) {
+  .clipboard button:not([aria-disabled="true"]):hover { background: #a97b4f40; }
+}
 
 .mark-key {
   display: grid;
@@ -80,7 +101,7 @@
 }
 
 .mark-key div { display: flex; align-items: center; gap: 0.5rem; }
-dt { flex: 0 0 1.95rem; border-radius: 0.75rem; font-size: 0.72rem; line-height: 1.5rem; text-align: center; }
+dt { flex: 0 0 1.95rem; border-radius: 5px; font-size: 0.72rem; line-height: 1.5rem; text-align: center; }
 dt, dd { margin: 0; color: inherit; }
 
 .crossed { color: #7d726b; background: linear-gradient(to top left, #0000 46%, #c0432d 48% 52%, #0000 54%); }
@@ -96,7 +117,8 @@ dt, dd { margin: 0; color: inherit; }
 
 @media (max-width: 38rem), (56rem < width <= 64rem) {
   .report { grid-template-columns: 5.5rem minmax(0, 1fr); }
-  .clipboard { grid-column: 1 / -1; justify-self: center; grid-template-columns: repeat(6, 2.6rem); }
+  .clipboard { grid-column: 1 / -1; justify-self: center; }
+  .clipboard ol { grid-template-columns: repeat(6, 2.6rem); }
 }
 
 @media (prefers-reduced-motion: no-preference) {

@@ -1,8 +1,9 @@
 // The strip below the room: the inspector, what he says, and his clipboard.
+import ./commands
 import ./inspection { Verdict }
 import ./marks { Mark, mark_for }
 import ./portrait { Portrait }
-import ./remarks { remark_on }
+import ./remarks { remark_on, words_for }
 import ./shape { Shape, smallest_first }
 import ./visit
 
@@ -14,6 +15,7 @@ pub view Report() {
     <div class="speech" role="status">
       <div>
         <p class="quip">"“{@remark.quip}”"</p>
+        if visit.answer is some(answer) { <p class="answer">{words_for(answer)}</p> }
         <p class="detail">{@remark.detail}</p>
       </div>
       if visit.verdict is some(verdict) { <Stamp verdict={verdict}/> }
@@ -37,9 +39,12 @@ view Stamp(verdict: Verdict) {
 
 // Every size of block, with its width across and its height down.
 view Checklist() {
-  <ol class="clipboard" aria-label="Sizes of block, smallest first">
-    for position, shape in smallest_first() key position { <Entry shape={shape}/> }
-  </ol>
+  <div class="clipboard" role="group" aria-labelledby="invitation">
+    <p id="invitation">"Choose a size to try first"</p>
+    <ol aria-label="Sizes of block, smallest first">
+      for position, shape in smallest_first() key position { <Entry shape={shape}/> }
+    </ol>
+  </div>
 }
 
 view Entry(shape: Shape) {
@@ -48,18 +53,24 @@ view Entry(shape: Shape) {
     :searching(inspection) | :reported(inspection) => mark_for(shape, inspection)
   }
 
-  <li
-    class={@mark.name}
-    style.grid-column="{shape.width}"
-    style.grid-row="{shape.height}"
-    aria-label="{shape.label()}: {@mark.meaning}"
-    data-tip="{shape.label()}: {@mark.meaning}"
-  >
-    "{shape.width}×{shape.height}"
+  <li class={@mark.name} style.grid-column="{shape.width}" style.grid-row="{shape.height}">
+    // A button that was really disabled would lose the focus as he set to work.
+    <button
+      id={entry_id(shape)}
+      class="plain"
+      aria-label="{shape.label()}: {@mark.meaning}"
+      aria-disabled={visit.phase is :searching(_)}
+      data-tip="{shape.label()}: {@mark.meaning}"
+      on.click={commands.ask_for(shape)}
+    >
+      "{shape.width}×{shape.height}"
+    </button>
   </li>
 }
 
-// The tooltips say this too, but only to someone with a mouse.
+fn entry_id(shape: Shape) -> HtmlName { "size-{shape.width}-{shape.height}" }
+
+// The tooltips say this too, but not to someone with only a touch screen.
 pub view MarkKey() {
   <dl class="mark-key">
     for mark in Mark.all {

@@ -69,7 +69,7 @@ test "someone with only a keyboard can find out what the gold mark means" {
   expect tab.has_text(role(:dialog), "not settled")
 }
 
-test "every tooltip that the keyboard can't reach is explained in the rules" {
+test "every tooltip on the clipboard is explained in the rules" {
   set_time_limit(120s)
   tab = open_tab("/")
   call_and_wait(tab)
@@ -77,12 +77,14 @@ test "every tooltip that the keyboard can't reach is explained in the rules" {
     for _ in 0..2 { tab.press("i") }  // He's called again, and stopped.
   }
 
-  expect tab.count(css("[data-tip]:not(button):not([tabindex='0'])")) == 36
+  expect tab.count(css(".clipboard [data-tip]")) == 36
+  expect tab.count(css("[data-tip]:not(button):not([tabindex='0'])")) == 0
   tab.press_in("Rules and hints", "enter")
   for position in 1..=36 {
     entry = css(".clipboard li:nth-child({position})")
     mark = tab.attribute(entry, "class") else panic("a size has no mark")
-    tip = tab.attribute(entry, "data-tip") else panic("a size has no tooltip")
+    tip = tab.attribute(css(".clipboard li:nth-child({position}) button"), "data-tip")
+      else panic("a size has no tooltip")
     expect tab.texts(css("dialog dt.{mark} + dd")) == [tip.cut_text(": ").1 else tip]
   }
 }

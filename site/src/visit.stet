@@ -7,6 +7,7 @@ const most_steps_at_once = 20_000
 
 pub live phase = bench.game.phase
 pub live verdict = bench.game.verdict()
+pub live answer = bench.game.answer()
 
 // He starts each shape slowly enough to be watched, and speeds up if it's a long one.
 task work {
@@ -16,7 +17,7 @@ task work {
   loop {
     await sleep(pause())
     if @phase is :searching(inspection) {
-      pace = if inspection.search.is_exhausted() { 4 } else { min(pace * 6, most_steps_at_once) }
+      pace = if inspection.search.is_settled() { 4 } else { min(pace * 6, most_steps_at_once) }
       bench.continue_search(pace)
       if @verdict is some(:smallest(finding)) { progress.record(finding) }
     }

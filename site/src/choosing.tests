@@ -1,0 +1,138 @@
+import test_tabs { BrowserTab, css, open_tab, role, wait }
+import ./page_helpers { call_and_wait }
+
+with test_tabs
+
+const six_tiles = "GBBG-bRRb-rGGr-gbbg-BrrB-RggR"
+
+// `name` is a size as it's written on the clipboard, such as "2×2".
+fn size(name: Str) -> Text { css(".clipboard button", text: name) }
+
+fn marked(tab: BrowserTab, mark: Str) -> Text { tab.texts(css(".clipboard .{mark}")).join(" ") }
+
+fn answer(tab: BrowserTab) -> Text { tab.texts(css(".answer")).join("") }
+
+fn stamp(tab: BrowserTab) -> Text { tab.texts(css(".stamp")).join("") }
+
+fn wait_for_answer(tab: BrowserTab) {
+  while answer(tab) == "" {
+    expect tab.is_visible("Stop the search")
+    wait(10ms)
+  }
+}
+
+test "a size with no block is tried first, crossed off, and forgotten at the next call" {
+  tab = open_tab("/")
+  tab.click(size("2×2"))
+  while answer(tab) == "" {
+    expect tab.texts(css(".detail")) == ["He's trying 2 × 2 first, as you asked."]
+    expect tab.texts(css(".tag")) == ["Trying 2 × 2"]
+    expect marked(tab, "open") == "2×2" and marked(tab, "crossed") == ""
+    wait(10ms)
+  }
+
+  expect marked(tab, "crossed") == "2×2" and not tab.has_text(css(".report"), "as you asked")
+  wait(10s)
+  expect stamp(tab) == "Score 3" and answer(tab) == "Your tiles make no block of 2 × 2."
+  expect marked(tab, "crossed") == "1×1 2×1 1×2 2×2" and marked(tab, "circled") == "3×1"
+  expect tab.count(css(".clipboard .untried")) == 31
+
+  call_and_wait(tab)
+  expect stamp(tab) == "Score 3" and answer(tab) == ""
+  expect tab.attribute(size("2×2"), "aria-label") == "2\u{a0}×\u{a0}2: not tried"
+}
+
+test "a block of 1 × 1 is his smallest at once" {
+  tab = open_tab("/?tiles=RbrB")
+  tab.click(size("1×1"))
+  wait_for_answer(tab)
+  expect answer(tab) == "Your tiles make a block of 1 × 1." and stamp(tab) == "Score 1"
+}
+
+test "choosing the last size leaves none out when there's no block" {
+  tab = open_tab("/?tiles=bbbb")
+  tab.click(size("6×6"))
+  wait(10s)
+  expect answer(tab) == "Your tiles make no block of 6 × 6." and stamp(tab) == "No block No score"
+  expect tab.count(css(".crossed")) == 36
+}
+
+test "choosing does nothing while he works, and a change of tiles takes his answer away" {
+  set_time_limit(120s)
+  tab = open_tab("/?tiles={six_tiles}")
+  tab.click(size("5×5"))
+  wait_for_answer(tab)
+  tab.click("My plan")
+  before = tab.screen()
+  tab.click(size("2×2"))
+  expect tab.screen() == before and marked(tab, "crossed") == "5×5"
+  wait(30s)
+  expect stamp(tab) == "Score 36" and marked(tab, "circled") == "6×6"
+  expect answer(tab) == "Your tiles make no block of 5 × 5."
+  tab.click("Turn A")
+  expect stamp(tab) == "" and answer(tab) == ""
+}
+
+test "when he's stopped, the size that he has ruled out stays said and counted" {
+  tab = open_tab("/?tiles={six_tiles}")
+  tab.click(size("5×5"))
+  wait_for_answer(tab)
+  (delay, crossed) = each((0ms, "5×5"), (150ms, "1×1 5×5"))
+  wait(delay)
+  tab.click("Stop the search")
+  wait(10s)
+  expect stamp(tab) == "Undecided No score" and answer(tab) == "Your tiles make no block of 5 × 5."
+  expect marked(tab, "crossed") == crossed
+  expect tab.has_text(css(".detail"), "with {tab.count(css(".crossed"))} of the 36 sizes ruled out")
+}
+
+test "he says neither if he's stopped before he has settled the size" {
+  tab = open_tab("/?tiles={six_tiles}")
+  tab.click(size("5×5"))
+  wait(40ms)
+  tab.click("Stop the search")
+  expect stamp(tab) == "Undecided No score" and answer(tab) == "" and marked(tab, "open") == "5×5"
+  expect not tab.has_text(css(".report"), "as you asked")
+}
+
+test "he says neither if the size takes his whole shift, though a call would have scored" {
+  set_time_limit(120s)
+  tab = open_tab("/?tiles=BBrb-BBrr-BRrb-BRrr-RBbb-RBbr-RRbb-RRbr")
+  tab.click(size("5×5"))
+  wait(30s)
+  expect stamp(tab) == "Undecided No score" and answer(tab) == "" and marked(tab, "open") == "5×5"
+  expect tab.has_text(css(".detail"), "after 3,000,000 steps, with 0 of the 36 sizes ruled out")
+  call_and_wait(tab)
+  expect stamp(tab) == "Score 2"
+}
+
+test "his answer outlasts a change of the plan, but not a reload" {
+  tab = open_tab("/")
+  tab.click(size("2×2"))
+  wait(10s)
+  tab.click("My plan")
+  tab.type("Width", "2")
+  tab.click("Undo")
+  expect answer(tab) == "Your tiles make no block of 2 × 2." and tab.is_disabled("Undo")
+  tab.reload()
+  expect answer(tab) == "" and tab.count(css(".clipboard .untried")) == 36
+}
+
+test "a change in another tab doesn't disturb a visit that began with a choice" {
+  (tab, other) = (open_tab("/"), open_tab("/"))
+  tab.click(size("2×2"))
+  other.click("Remove A")
+  wait(10s)
+  expect stamp(tab) == "Score 3" and answer(tab) == "Your tiles make no block of 2 × 2."
+  expect answer(other) == ""
+}
+
+test "one size's tooltip doesn't keep the mouse from the size that it covers" {
+  tab = open_tab("/")
+  tab.hover(size("4×3"))
+  wait(1s)
+  expect tab.bounding_box(role(:tooltip)).overlaps(tab.bounding_box(size("4×4")))
+  tab.click(size("4×4"))
+  wait(10s)
+  expect answer(tab) == "Your tiles make no block of 4 × 4."
+}
