@@ -1,5 +1,6 @@
 import test_tabs { BrowserTab, css, open_tab, role, wait }
-import ./page_helpers { call_and_wait }
+import ./drawing_helpers { expect_block, read_drawing, tile_at }
+import ./page_helpers { call_and_wait, click_edge }
 
 with test_tabs
 
@@ -135,4 +136,93 @@ test "one size's tooltip doesn't keep the mouse from the size that it covers" {
   tab.click(size("4×4"))
   wait(10s)
   expect answer(tab) == "Your tiles make no block of 4 × 4."
+}
+
+// The room has a block of that size and no other tile, and each letter lies on its own tile.
+fn expect_asked_block(tab: BrowserTab, code: Str, width: Int, height: Int) {
+  expect answer(tab) == "Your tiles make a block of {width} × {height}."
+  expect tab.texts(css(".tag")) == ["As you asked: {width} × {height}"]
+  expect marked(tab, "made") == "{width}×{height}" and marked(tab, "circled") == ""
+  drawing = read_drawing(tab, ".floor", (0, 0), (width, height))
+  expect_block(drawing, width, height)
+  letters = tab.texts(css(".floor .letter"))
+  expect letters.size == width * height
+  for cell, letter in letters {
+    expect tile_at(drawing, cell % width, cell / width) == code.split('-').list()[letter[0] - 'A']
+  }
+}
+
+test "a block of the chosen size is in the room at once, and goes in the book as his smallest" {
+  set_time_limit(120s)
+  code = "gBBg-bRRb-rGGr"
+  tab = open_tab("/?tiles={code}")
+  tab.click(size("3×3"))
+  wait_for_answer(tab)
+  expect marked(tab, "crossed") == ""
+  while tab.is_visible("Stop the search") {
+    expect_asked_block(tab, code, 3, 3)
+    expect stamp(tab) == "" and tab.texts(css(".tally")) == ["0 of 18 floors, 0 stars"]
+    wait(250ms)
+  }
+
+  expect stamp(tab) == "Score 9" and answer(tab) == "Your tiles make a block of 3 × 3."
+  expect tab.texts(css(".tag")) == ["His smallest: 3 × 3"] and marked(tab, "circled") == "3×3"
+  expect tab.count(css(".crossed")) == 16 and tab.count(css("#goal-9 .star")) == 1
+  tab.reload()
+  expect tab.count(css("#goal-9 .star")) == 1
+}
+
+test "a larger block stays long enough to be seen, and then only the smallest scores" {
+  set_time_limit(120s)
+  code = "BBBB-BBBB-RbrB"
+  tab = open_tab("/?tiles={code}")
+  tab.click(size("6×5"))
+  wait_for_answer(tab)
+  wait(1900ms)
+  expect_asked_block(tab, code, 6, 5)
+  wait(1s)
+  expect stamp(tab) == "Score 1" and tab.texts(css(".tag")) == ["His smallest: 1 × 1"]
+  expect answer(tab) == "Your tiles make a block of 6 × 5."
+  expect marked(tab, "made") == "6×5" and marked(tab, "circled") == "1×1"
+  expect tab.texts(css(".best")) == ["Best 1 of 36"]
+}
+
+test "if he's stopped, a block of the chosen size stays in the room, with no score" {
+  set_time_limit(120s)
+  tab = open_tab("/?tiles={six_tiles}")
+  tab.click(size("6×6"))
+  wait_for_answer(tab)
+  wait(each(0s, 3s))
+  tab.click("Stop the search")
+  wait(10s)
+  expect_asked_block(tab, six_tiles, 6, 6)
+  expect stamp(tab) == "Undecided No score" and tab.count(css(".best, .caption")) == 0
+  expect tab.has_text(css(".detail"), "with {tab.count(css(".crossed"))} of the 36 sizes ruled out")
+  tab.click("Call the inspector")
+  expect answer(tab) == "" and tab.texts(css(".tag")) == ["Trying 1 × 1"]
+  wait(150ms)
+  expect marked(tab, "crossed") == "1×1"
+}
+
+test "changing a tile while he works takes the block and his answer away" {
+  tab = open_tab("/")
+  tab.click(size("6×2"))
+  wait_for_answer(tab)
+  expect tab.count(css(".asked")) == 1
+  click_edge(tab, "A top")
+  expect stamp(tab) == "Undecided No score" and answer(tab) == "" and tab.count(css(".asked")) == 0
+}
+
+test "the chosen block and its tag fit the room, on a phone too" {
+  set_time_limit(120s)
+  tab = open_tab("/?tiles=RbrB")
+  tab.click(size("6×6"))
+  wait_for_answer(tab)
+  for (width, height) in [(340, 700), (1280, 800), (1920, 500)] {
+    tab.resize(width, height)
+    (floor, frame) = (tab.bounding_box(css(".floor")), tab.bounding_box(css(".asked .frame")))
+    (tag, words) = (tab.bounding_box(css(".tag rect")), tab.bounding_box(css(".tag text")))
+    expect floor.y <= tag.y and frame.y + frame.height <= floor.y + floor.height
+    expect floor.x <= frame.x and words.width + tag.height <= tag.width
+  }
 }

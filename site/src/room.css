@@ -7,7 +7,7 @@
   padding: 0;
   flex: 1;
   container-type: inline-size;
-  min-height: clamp(21rem, 100svh - 23.75rem, min(36rem, 40vw));
+  min-height: clamp(22.5rem, 100svh - 23.75rem, min(36rem, 40vw));
   overflow: hidden;
   border: 10px solid #5b3d2a;
   border-color: #6b4932 #553826 #482f20 #61422d;

@@ -39,6 +39,7 @@ pub view Room() {
 
 view Floor() {
   live found: Block? = if visit.verdict is some(:smallest(finding)) { finding.block } else { none }
+  live asked: Block? = if visit.answer is some(:made(block)) { block } else { none }
 
   (right, bottom) = (half_width * tile_size, half_height * tile_size)
 
@@ -47,11 +48,13 @@ view Floor() {
     viewBox="{-right} {-bottom} {2 * right} {2 * bottom}"
     preserveAspectRatio="xMidYMid slice"
     role="img"
-    aria-label={describe(@found)}
+    aria-label={describe(@found, @asked)}
   >
     <TileStock set="bench" tiles={bench.design.tiles}/>
     if @found is some(block) {
       <FinishedFloor block={block}/>
+    } else if @asked is some(block) {
+      <AskedBlock block={block}/>
     } else if visit.phase is :searching(inspection) {
       <Attempt search={inspection.search}/>
     } else {
@@ -64,14 +67,15 @@ view Floor() {
     <label class="caption">
       <input type="checkbox" role="switch" checked={edit @shows_marks}/>"Show his marks"
     </label>
-  } else if visit.phase is not :searching(_) {
+  } else if @asked is none and visit.phase is not :searching(_) {
     <p class="caption">"A quick dry run of your tiles. The inspector tries harder."</p>
   }
 }
 
-fn describe(found: Block?) -> Text {
-  block = found else return "An unfinished floor"
-  "A floor on which a {block.shape.label()} block repeats"
+fn describe(found: Block?, asked: Block?) -> Text {
+  if found is some(block) { return "A floor on which a {block.shape.label()} block repeats" }
+  if asked is some(block) { return "A {block.shape.label()} block, as you asked" }
+  "An unfinished floor"
 }
 
 view LooseTiles() {
@@ -125,6 +129,19 @@ view Attempt(search: Search) {
   </g>
 }
 
+// A block of the size that the player chose. It lies alone, since only his smallest spreads.
+view AskedBlock(block: Block) {
+  width = block.shape.width
+
+  <g class="asked" transform={centered(block.shape)}>
+    <TileStock set="asked" tiles={block.tiles}/>
+    for cell, index in block.cells key cell {
+      <FloorTile set="asked" index={index} x={cell % width} y={cell / width}/>
+    }
+    <Frame block={block} words="As you asked:"/>
+  </g>
+}
+
 view FinishedFloor(block: Block) {
   shape = block.shape
   (left, top) = (shape.width / 2 - half_width - 1, shape.height / 2 - half_height - 1)
@@ -148,7 +165,7 @@ view FinishedFloor(block: Block) {
           <path d="M{left * tile_size} {y * tile_size} H{right * tile_size}"/>
         }
       </g>
-      <Frame block={block}/>
+      <Frame block={block} words="His smallest:"/>
     }
   </g>
 }
@@ -160,7 +177,7 @@ fn arrival_ms(shape: Shape, x: Int, y: Int) -> Int {
   450 + 70 * (across.abs() + down.abs()) + 12 * shape.cell_at(x, y)
 }
 
-view Frame(block: Block) {
+view Frame(block: Block, words: Str) {
   (width, height) = (block.shape.width, block.shape.height)
 
   // A shade over the room, with a hole for the block.
@@ -175,7 +192,7 @@ view Frame(block: Block) {
   for cell, index in block.cells key cell {
     <FloorLetter index={index} x={cell % width} y={cell / width}/>
   }
-  <Tag shape={block.shape} words="His smallest:" width={460}/>
+  <Tag shape={block.shape} words={words} width={460}/>
 }
 
 view Tag(shape: Shape, words: Str, width: Int) {

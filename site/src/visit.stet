@@ -25,9 +25,9 @@ task work {
 }
 
 fn pause() -> Duration {
-  if @phase is :searching(inspection) and inspection.search.shape.area() <= 4 {
-    100ms
-  } else {
-    30ms
-  }
+  :searching(inspection) = @phase else return 30ms
+
+  // He rests on the block that he was asked for, or a smaller one could replace it before it's seen.
+  if inspection.search.block() is not none { return 2s }
+  if inspection.search.shape.area() <= 4 { 100ms } else { 30ms }
 }
