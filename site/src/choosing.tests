@@ -1,4 +1,4 @@
-import test_tabs { BrowserTab, css, open_tab, role, wait }
+import test_tabs { BrowserTab, css, open_blank_tab, open_tab, role, wait }
 import ./drawing_helpers { expect_block, read_drawing, tile_at }
 import ./page_helpers { call_and_wait, click_edge }
 
@@ -224,5 +224,71 @@ test "the chosen block and its tag fit the room, on a phone too" {
     (tag, words) = (tab.bounding_box(css(".tag rect")), tab.bounding_box(css(".tag text")))
     expect floor.y <= tag.y and frame.y + frame.height <= floor.y + floor.height
     expect floor.x <= frame.x and words.width + tag.height <= tag.width
+  }
+}
+
+test "the clipboard is one stop for Tab, and the arrows move round it" {
+  tab = open_tab("/")
+  expect tab.count(css(".clipboard button:not([tabindex='-1'])")) == 1
+  tab.focus(size("1×1"))
+  for (key, name) in [
+    ("right", "2×1"), ("down", "2×2"), ("left", "1×2"), ("left", "6×2"), ("up", "6×1"),
+    ("up", "6×6"), ("right", "1×6"), ("down", "1×1"), ("down", "1×2"),
+  ] {
+    tab.press(key)
+    expect tab.is_focused(size(name))
+    expect tab.texts(css(".clipboard button:not([tabindex='-1'])")) == [name]
+  }
+
+  expect tab.is_visible("Call the inspector") and stamp(tab) == ""
+  tab.press("shift+tab")
+  expect tab.count(css(".clipboard :focus")) == 0
+  tab.press("tab")
+  expect tab.is_focused(size("1×2"))
+}
+
+// The first tiles, once 1 × 3 has been chosen with the room on My plan.
+fn expect_visit_from_the_plan(tab: BrowserTab) {
+  wait(10s)
+  expect tab.attribute(role(:tab, "The floor"), "aria-selected") == "true"
+  expect answer(tab) == "Your tiles make no block of 1 × 3." and stamp(tab) == "Score 3"
+  expect tab.texts(css(".tag")) == ["His smallest: 3 × 1"] and tab.is_disabled("Undo")
+}
+
+test "a size can be chosen by keys alone, and is neither shared nor a step for Undo" {
+  tab = open_tab("/")
+  tab.press_in("The floor", "right")
+  expect tab.is_visible("Fit my tiles")
+  while tab.count(css(".clipboard :focus")) == 0 { tab.press("tab") }
+  for key in ["down", "down", each("enter", "space")] { tab.press(key) }
+  expect_visit_from_the_plan(tab)
+  expect tab.is_focused(size("1×3"))
+  tab.click("Share")
+  expect (tab.copied() else "").ends_with("?tiles=BRbg-GBgr-RGrb")
+}
+
+test "a tap on a size brings the room into sight on a phone" {
+  set_time_limit(120s)
+  (width, height) = each((390, 844), (340, 700), (375, 550), (844, 390))
+  tab = open_blank_tab()
+  tab.add_touch_screen()
+  tab.resize(width, height)
+  tab.visit("/")
+  tab.tap("My plan")
+  tab.scroll_by(css("html"), 0.0, tab.bounding_box(css(".clipboard")).y)
+  expect tab.bounding_box(css(".room")).y < 0.0
+  tab.tap(size("1×3"))
+  expect_visit_from_the_plan(tab)
+  frame = tab.bounding_box(css(".frame"))
+  floor = tab.bounding_box(css(".floor"))
+  expect 0.0 <= frame.y and frame.y + frame.height <= F64(height)
+  if floor.height <= F64(height) {
+    expect 0.0 <= floor.y and floor.y + floor.height <= F64(height)
+  }
+
+  expect not tab.overflows_horizontally(css("html"))
+  if width < height {
+    expect tab.bounding_boxes(css(".clipboard button"))
+      .all(box => min(box.width, box.height) >= 44.0)
   }
 }

@@ -33,7 +33,11 @@ pub fn call_or_stop() {
 }
 
 pub fn ask_for(shape: Shape) {
-  if bench.ask_for(shape) { Window.scroll_into_view("scene") }
+  if not bench.ask_for(shape) { return }
+  Window.scroll_into_view("scene")
+
+  // Coming up from the clipboard, that stops short of the room if the window can't hold both.
+  Window.scroll_into_view("floor")
 }
 
 // The focus goes too, so that Tab carries on from what's on the screen.

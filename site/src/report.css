@@ -121,6 +121,11 @@ dt, dd { margin: 0; color: inherit; }
   .clipboard ol { grid-template-columns: repeat(6, 2.6rem); }
 }
 
+/* On a phone, each size is large enough for a finger. */
+@media (max-width: 38rem) {
+  .clipboard ol { grid-template: repeat(6, 2.75rem) / repeat(6, 2.75rem); font-size: 0.85rem; }
+}
+
 @media (prefers-reduced-motion: no-preference) {
   .stamp { animation: thump 0.25s ease-in; }
 }

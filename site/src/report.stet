@@ -4,7 +4,8 @@ import ./inspection { Verdict }
 import ./marks { Mark, mark_for }
 import ./portrait { Portrait }
 import ./remarks { remark_on, words_for }
-import ./shape { Shape, smallest_first }
+import ./shape { Shape, largest, smallest_first }
+import ./tile { Side }
 import ./visit
 
 pub view Report() {
@@ -39,15 +40,20 @@ view Stamp(verdict: Verdict) {
 
 // Every size of block, with its width across and its height down.
 view Checklist() {
+  // Tab stops at just one size: the one that last had the focus.
+  var tab_stop = Shape { width: 1, height: 1 }
+
   <div class="clipboard" role="group" aria-labelledby="invitation">
     <p id="invitation">"Choose a size to try first"</p>
     <ol aria-label="Sizes of block, smallest first">
-      for position, shape in smallest_first() key position { <Entry shape={shape}/> }
+      for position, shape in smallest_first() key position {
+        <Entry shape={shape} is_tab_stop={shape == @tab_stop} on.visit={@tab_stop = shape}/>
+      }
     </ol>
   </div>
 }
 
-view Entry(shape: Shape) {
+view Entry(shape: Shape, is_tab_stop: Bool, on.visit) {
   live mark: Mark = match visit.phase {
     :away | :interrupted => :untried
     :searching(inspection) | :reported(inspection) => mark_for(shape, inspection)
@@ -58,14 +64,33 @@ view Entry(shape: Shape) {
     <button
       id={entry_id(shape)}
       class="plain"
+      tabindex={if is_tab_stop { 0 } else { -1 }}
       aria-label="{shape.label()}: {@mark.meaning}"
       aria-disabled={visit.phase is :searching(_)}
       data-tip="{shape.label()}: {@mark.meaning}"
       on.click={commands.ask_for(shape)}
+      on.keydown={move_focus(event, shape)}
+      on.focus={on.visit()}
     >
       "{shape.width}×{shape.height}"
     </button>
   </li>
+}
+
+// The arrows wrap round the clipboard, as they do round the plan.
+fn move_focus(event: KeyEvent, from: Shape) {
+  if event.ctrl or event.alt or event.meta { return }
+  side: Side = match event.key {
+    "ArrowUp" => :top
+    "ArrowRight" => :right
+    "ArrowDown" => :bottom
+    "ArrowLeft" => :left
+    else => return
+  }
+
+  cell = largest.cell_at(from.width - 1 + side.dx, from.height - 1 + side.dy)
+  Window.focus(entry_id(Shape { width: cell % largest.width + 1, height: cell / largest.width + 1 }))
+  event.prevent_default()
 }
 
 fn entry_id(shape: Shape) -> HtmlName { "size-{shape.width}-{shape.height}" }

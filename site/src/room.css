@@ -22,7 +22,7 @@
 /* The shadow of the walls. */
 .room::after { content: ""; position: absolute; inset: 0; box-shadow: inset 0 3px 16px #0008; pointer-events: none; }
 
-.floor { position: absolute; width: 100%; height: 100%; user-select: none; }
+.floor { position: absolute; width: 100%; height: 100%; user-select: none; scroll-margin: 1rem; }
 
 .gap { fill: #fffc; font: 700 48px var(--font-heading); text-anchor: middle; dominant-baseline: central; }
 .chalk { fill: #fff1; stroke: #fffb; stroke-width: 4; stroke-dasharray: 16 9; }

@@ -44,6 +44,7 @@ view Floor() {
   (right, bottom) = (half_width * tile_size, half_height * tile_size)
 
   <svg
+    id="floor"
     class="floor"
     viewBox="{-right} {-bottom} {2 * right} {2 * bottom}"
     preserveAspectRatio="xMidYMid slice"
