@@ -27,6 +27,7 @@ pub view HelpButton() {
         <h3>"Your plan"</h3>
         <Plans/>
         <h3>"His clipboard"</h3>
+        <Choosing/>
         <MarkKey/>
         <h3>"Tricks of the trade"</h3>
         <div><Tricks/></div>
@@ -80,6 +81,21 @@ view Plans() {
     <li class="wide-only">
       "In the plan, the arrow keys move, Enter lays the tile that you picked, 1 to 8 lay A to H, and Delete empties a cell."
     </li>
+  </ul>
+}
+
+view Choosing() {
+  <ul>
+    <li>
+      "While he isn't searching, choose any size on his clipboard. That calls him afresh, and he tries that size first."
+    </li>
+    <li>
+      "His report says whether your tiles make a block of that size. If they do, you see it in the room until he has found his smallest. Stop him to keep it there."
+    </li>
+    <li>
+      "He goes on through the other sizes in his usual order, in the same shift, and you still score his smallest block. Your choice is for that visit alone."
+    </li>
+    <li class="wide-only">"On the clipboard, the arrow keys move, and Enter or Space chooses."</li>
   </ul>
 }
 

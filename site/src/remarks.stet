@@ -15,7 +15,11 @@ pub fn remark_on(phase: Phase) -> Remark {
       quip: "I can't abide a floor that repeats too soon.",
       detail: "Design your tiles, and then call him. You score a point for each tile in the smallest repeating block that he can make from them.",
     }
-    :searching(inspection) => Remark { mood: :peering, quip: "Hmm. Hmmmm.", detail: doing(inspection) }
+    :searching(inspection) => Remark {
+      mood: :peering,
+      quip: "Hmm. Hmmmm.",
+      detail: doing(inspection),
+    }
     :interrupted => undecided(
       "You've changed them under my very nose!",
       "The tiles changed before he had finished.",

@@ -8,3 +8,10 @@ test "no line of his report can break inside a size" {
   expect detail.split_text("×").list().size == sizes + 1
   expect detail.split_text("\u{a0}×\u{a0}").list().size == sizes + 1
 }
+
+test "nor can a line break inside the size that was chosen" {
+  tiles = tiles_of(each("RbrB", "BBBB"))
+  expect doing(Inspection(tiles, largest)).contains("6\u{a0}×\u{a0}6")
+  expect inspect(tiles, largest).answer() is some(answer)
+    and words_for(answer).contains("6\u{a0}×\u{a0}6")
+}
