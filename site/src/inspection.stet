@@ -65,8 +65,11 @@ pub type Inspection {
 pub fn Inspection.new(tiles: [Tile], asked: Shape? = none) -> Inspection {
   claim result.search.tiles == without_copies(tiles)
   claim result.steps == 0 and result.can_go_on()
-  claim result.asked == asked and result.ruled_out().is_empty()
-  claim result.search.shape == (asked else Shape { width: 1, height: 1 })
+  claim result.asked == asked
+
+  // He begins at the beginning: with the shape that's asked for, if there is one.
+  claim every shape: Shape { not is_tried_before(asked, shape, result.search.shape) }
+  claim if asked is some(shape) { result.search.shape == shape }
 
   shapes = search_order(asked)
   Inspection { asked, search: Search(without_copies(tiles), shapes[0]), shapes }

@@ -23,9 +23,12 @@ pub fn mark_for(shape: Shape, inspection: Inspection) -> Mark {
   claim if verdict is :smallest(finding) and comes_before(shape, finding.block.shape) {
     result == :crossed
   }
-  claim if is_tried_before(inspection.asked, shape, inspection.search.shape) and result != :crossed {
+
+  claim if is_tried_before(inspection.asked, shape, inspection.search.shape)
+      and result != :crossed {
     inspection.asked == shape and result is :made | :circled
   }
+
   claim if inspection.answer() is some(:unmade(asked)) and asked == shape { result == :crossed }
   claim (result == :crossed) == inspection.ruled_out().has(shape)
 

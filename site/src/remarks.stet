@@ -1,7 +1,8 @@
 // What the inspector says, and how he feels about it.
-import ./game { Phase }
+import ./block { is_ruled_out }
+import ./game { Game, Phase }
 import ./inspection { Answer, Finding, Inspection, steps_in_a_shift }
-import ./shape { largest }
+import ./shape { Shape, largest }
 
 pub type Mood = stern | peering | smug | wary | rattled | outwitted | weary
 
@@ -40,6 +41,18 @@ pub fn words_for(answer: Answer) -> Text {
   match answer {
     :made(block) => "Your tiles make a block of {block.shape.label()}."
     :unmade(shape) => "Your tiles make no block of {shape.label()}."
+  }
+}
+
+// Whichever size he names, what he says of it is true of the tiles on the workbench.
+pub proof fn his_answer_is_true(game: Game, answer: Answer, shape: Shape) {
+  require game.answer() == answer
+  claim if words_for(answer) == "Your tiles make a block of {shape.label()}." {
+    not is_ruled_out(game.design.tiles, shape)
+  }
+
+  claim if words_for(answer) == "Your tiles make no block of {shape.label()}." {
+    is_ruled_out(game.design.tiles, shape)
   }
 }
 

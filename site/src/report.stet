@@ -89,7 +89,8 @@ fn move_focus(event: KeyEvent, from: Shape) {
   }
 
   cell = largest.cell_at(from.width - 1 + side.dx, from.height - 1 + side.dy)
-  Window.focus(entry_id(Shape { width: cell % largest.width + 1, height: cell / largest.width + 1 }))
+  next = Shape { width: cell % largest.width + 1, height: cell / largest.width + 1 }
+  Window.focus(entry_id(next))
   event.prevent_default()
 }
 

@@ -74,7 +74,10 @@ view Floor() {
 }
 
 fn describe(found: Block?, asked: Block?) -> Text {
-  if found is some(block) { return "A floor on which a {block.shape.label()} block repeats" }
+  if found is some(block) {
+    return "A floor on which a {block.shape.label()} block repeats"
+  }
+
   if asked is some(block) { return "A {block.shape.label()} block, as you asked" }
   "An unfinished floor"
 }

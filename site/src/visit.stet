@@ -27,7 +27,7 @@ task work {
 fn pause() -> Duration {
   :searching(inspection) = @phase else return 30ms
 
-  // He rests on the block that he was asked for, or a smaller one could replace it before it's seen.
+  // He rests on a block that he was asked for, so that it's seen before a smaller one replaces it.
   if inspection.search.block() is not none { return 2s }
   if inspection.search.shape.area() <= 4 { 100ms } else { 30ms }
 }
