@@ -118,11 +118,10 @@ pub fn Inspection.verdict_on(self, tiles: [Tile]) -> Verdict {
 
 // He has no answer until he has settled the shape that was asked for.
 pub fn Inspection.answer(self) -> Answer? {
-  claim match result {
-    some(:made(block)) => @asked == block.shape and block.tiles == @search.tiles
-    some(:unmade(shape)) => @asked == shape and is_ruled_out(@search.tiles, shape)
-    none => @asked is none or (@asked == @search.shape and not @search.is_settled())
-  }
+  claim (result is none)
+    == (@asked is none or (@asked == @search.shape and not @search.is_settled()))
+  claim if result is some(:made(block)) { @asked == block.shape and block.tiles == @search.tiles }
+  claim if result is some(:unmade(shape)) { @asked == shape and is_ruled_out(@search.tiles, shape) }
 
   shape = try @asked
   if shape != @search.shape {
@@ -133,9 +132,10 @@ pub fn Inspection.answer(self) -> Answer? {
   if @search.is_exhausted() { Answer.unmade(shape) } else { none }
 }
 
+pub fn Inspection.is_finished(self) -> Bool { @search.is_settled() and @is_on_last_shape() }
+
 // No shape is left to try, or none that could beat the block that he has.
-pub fn Inspection.is_finished(self) -> Bool {
-  if not @search.is_settled() { return false }
+fn Inspection.is_on_last_shape(self) -> Bool {
   next = @shapes.get(@position + 1) else return true
   @best_block() is some(best) and best.shape.rank() < next.rank()
 }
