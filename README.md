@@ -63,7 +63,7 @@ The brief left these open, so they were decided here:
 - Share adds a plan that has any tile, as in `?tiles=BRbg-GBgr-RGrb&plan=ABx-BAx`: rows from the top, with x for empty. A link without one opens an empty 3 × 3. A plan with uneven rows, a side outside 1 to 6 or a letter with no tile gets the whole link refused.
 - Opening a floor from the book also puts its block in the plan.
 
-The ticket left these open, so they were decided here:
+The ticket left these open. They were decided here, and the owner has agreed:
 
 - A link with a plan opens with the room on My plan. Otherwise the page opens on the floor, and only you or a call switch the room: not the book, Undo or the end of his search.
 - An empty plan's size is saved, though a link doesn't carry it.
@@ -98,16 +98,24 @@ Each of these holds for every set of tiles, and every plan. No proof covers what
 
 **His search**
 
-- He tries the sizes from the fewest tiles up, and the wider first of two with the same area. So within 6 × 6, the same tiles make no smaller block than the one that he calls smallest, and no wider one of its area (shape.stet, inspection.stet).
+- Apart from a size that you choose, he tries the sizes from the fewest tiles up, and the wider first of two with the same area. Whether you choose one or not, within 6 × 6, the same tiles make no smaller block than the one that he calls smallest, and no wider one of its area (shape.stet, inspection.stet).
 - A size is ruled out only if no arrangement of that size repeats, and "no block" is said only if that's so of all 36 (search.stet, inspection.stet).
-- His clipboard crosses off only sizes that are ruled out, including all those before the one that he's on. It circles just the size of his find, and leaves blank just those that he hasn't come to (marks.stet).
-- Until he has a block or has exhausted the last size, his verdict is undecided (inspection.stet).
+- His clipboard crosses off only sizes that are ruled out, including all those that he tried before the one that he's on, unless it's a chosen size that has a block. It circles just the size of his find, and leaves blank just those that he hasn't come to (marks.stet).
+- Until he has a block with every size before it ruled out, or has ruled out all 36, his verdict is undecided (inspection.stet).
 - Unless you stop him or change the tiles, he goes on until he has finished or has taken all 3,000,000 steps, and each step takes him further. He takes no more steps at once than the page asks for (search.stet, inspection.stet, game.stet). That the page's timer keeps asking for more steps is only tested, and so is which sets he finishes within a shift.
+
+**A size that you choose**
+
+- It's the first that he tries, and he never comes back to it. Call the inspector starts him with no such size (shape.stet, inspection.stet, game.stet).
+- Choosing starts a fresh shift, and changes neither your design nor Undo's history. While he searches, it changes nothing in the game (game.stet). That it then leaves the room alone too is only tested.
+- "Your tiles make a block of" a size, or "no block of" it, is true of the tiles on the workbench, and is about the size that you chose (inspection.stet, game.stet, remarks.stet).
+- He has that answer just when he has settled the size, and keeps it while he works, if you stop him and if the plan alone changes. The size is crossed off if it has no block, and marked as having one, or circled, just if he has one (inspection.stet, game.stet, marks.stet).
+- If he finishes both, a visit with a choice and one without get the same size and score (inspection.stet). The book finds its floors again without your choice. That this gives the same block, and never takes more steps, is only tested.
 
 **Copies**
 
 - He searches just the first of each tile's copies, in their order, and a set without copies as it stands (copies.stet, inspection.stet).
-- With or without a later copy, wherever it stands, he starts the same search, and in a whole shift takes the same steps, rules out the same sizes and gives the same verdict and score (inspection.stet).
+- With or without a later copy, wherever it stands, he starts the same search, and in a whole shift takes the same steps, rules out the same sizes and gives the same verdict and score, and the same answer about a size that you choose (inspection.stet).
 - A size that's ruled out without the copies is ruled out with them. The block on show has the tiles of the one that he found, cell for cell, and names each by the first of its copies on the workbench (block.stet, inspection.stet, game.stet).
 - The same tiles in any order get the same size and score, or "no block", if he finishes both searches. He may finish only one, as in the limit above (inspection.stet).
 
@@ -143,6 +151,7 @@ Each of these holds for every set of tiles, and every plan. No proof covers what
 
 - That the page draws what those rules work out: the floor, the frame, the clipboard, the score and the book. Tests read back every tile of a finished 3 × 2, 5 × 6 and 6 × 6 floor, and of all 18 pictures in a full book, and check that the drawn edges match inside and across. They check one set's dry run and attempts for clashes too, with and without a copy.
 - That the plan is drawn with the right tiles, letters and crosses, that it's never framed or scored, and that it can be laid by mouse, touch and keys, with all 36 cells in sight on a phone.
+- That a size can be chosen by mouse, touch and keys, with one stop for Tab, and that the room comes into sight. That his report shows his answer, that the chosen block is drawn matching and with the right letters, and that the choice isn't saved or shared.
 - The words of the tag and of his report at every score, and that the tag's words fit inside it. That the sizes in his report have no space at which a line can break.
 - That each way of changing the tiles takes the stamp and the floor off the page, or shows "Undecided".
 - That a game with copies keeps in step with one without, size by size, and that the frame shows the right letters. The sets are drawn at random, and two more lie just either side of the end of his shift.
@@ -168,5 +177,5 @@ It uses Stet's look, icons, dialog, tabs, toasts, tooltips, shortcuts and undo. 
 
 - extra/data_table and its grid, since neither the clipboard nor the plan has rows of records to sort, filter or type into.
 - extra/sortable, since a tile is laid in any number of cells, and isn't moved from one to another.
-- widgets/list_keys, since it moves along one list, and the plan's arrows go both ways and wrap as its joints do.
+- widgets/list_keys, since it moves along one list, and the arrows go both across and down in the plan and on the clipboard.
 - extra/zoomable, since the largest block or plan always fits in the room.
