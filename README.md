@@ -88,7 +88,11 @@ The ticket left these open, so they were decided here:
 
 ## What's proved
 
-Each of these holds for every set of tiles, and every plan. No proof covers what a view draws.
+Each of these holds for every set of tiles, and every plan. On the page, they rely on three things that are only tested:
+
+- What the page draws, and that each button does what it says.
+- That a size is written with its width first, so that "3 × 1" never stands for a 1 × 3.
+- That the page keeps him at one search. It runs him in short bursts, and no proof says that the next burst comes, or that it goes on from the same place with the same chosen size.
 
 **Blocks**
 
@@ -98,19 +102,21 @@ Each of these holds for every set of tiles, and every plan. No proof covers what
 
 **His search**
 
-- Apart from a size that you choose, he tries the sizes from the fewest tiles up, and the wider first of two with the same area. Whether you choose one or not, within 6 × 6, the same tiles make no smaller block than the one that he calls smallest, and no wider one of its area (shape.stet, inspection.stet).
+- Apart from a size that you choose, he tries the sizes from the smallest area up, and the wider first of two with the same area (shape.stet, inspection.stet).
+- When he calls a block his smallest, your tiles make no smaller one within 6 × 6, and no wider one of the same area. That's so whether or not you chose a size (inspection.stet).
 - A size is ruled out only if no arrangement of that size repeats, and "no block" is said only if that's so of all 36 (search.stet, inspection.stet).
-- His clipboard crosses off only sizes that are ruled out, including all those that he tried before the one that he's on, unless it's a chosen size that has a block. It circles just the size of his find, and leaves blank just those that he hasn't come to (marks.stet).
+- His clipboard crosses off a size only if it's ruled out. Every size that he has moved on from is crossed off, except a chosen size that has a block. Just the size of his smallest block is circled, and just those that he hasn't come to are blank (marks.stet).
 - Until he has a block with every size before it ruled out, or has ruled out all 36, his verdict is undecided (inspection.stet).
-- Unless you stop him or change the tiles, he goes on until he has finished or has taken all 3,000,000 steps, and each step takes him further. He takes no more steps at once than the page asks for (search.stet, inspection.stet, game.stet). That the page's timer keeps asking for more steps is only tested, and so is which sets he finishes within a shift.
+- Unless you stop him or change the tiles, he goes on until he has finished or has taken all 3,000,000 steps, and each step takes him further. He takes no more steps at once than the page asks for (search.stet, inspection.stet, game.stet). Which sets he finishes within a shift is only tested.
 
 **A size that you choose**
 
 - It's the first that he tries, and he never comes back to it. Call the inspector starts him with no such size (shape.stet, inspection.stet, game.stet).
 - Choosing starts a fresh shift, and changes neither your design nor Undo's history. While he searches, it changes nothing in the game (game.stet). That it then leaves the room alone too is only tested.
-- "Your tiles make a block of" a size, or "no block of" it, is true of the tiles on the workbench, and is about the size that you chose (inspection.stet, game.stet, remarks.stet).
-- He has that answer just when he has settled the size, and keeps it while he works, if you stop him and if the plan alone changes. The size is crossed off if it has no block, and marked as having one, or circled, just if he has one (inspection.stet, game.stet, marks.stet).
-- If he finishes both, a visit with a choice and one without get the same size and score (inspection.stet). The book finds its floors again without your choice. That this gives the same block, and never takes more steps, is only tested.
+- When he says that your tiles make a block of that size, or make none, it's true of the tiles on the workbench (inspection.stet, game.stet, remarks.stet).
+- He gives that answer as soon as he has settled the size, and not before. It stays while he works on, if you stop him, and if you change only the plan (inspection.stet, game.stet).
+- If the answer is no, the size is crossed off. It's marked "has a block", or circled, just when the answer is yes (marks.stet).
+- Choosing never changes the size of his smallest block or your score, as long as he finishes both with the choice and without it (inspection.stet). The book finds its floors again without your choice. That this gives the same block, and never takes more steps, is only tested.
 
 **Copies**
 
@@ -121,7 +127,7 @@ Each of these holds for every set of tiles, and every plan. No proof covers what
 
 **The verdict**
 
-- A find's score, which the stamp is given, is its block's number of tiles. "No block" and "undecided" have no score (inspection.stet).
+- The score is the area of his smallest block. "No block" and "undecided" have no score (inspection.stet).
 - The search or the verdict on show is about the tiles now on the workbench, whether they came from an edit, undo, redo, a link or the book. The search leaves out just their copies. This is a rule of the one value that holds them both, so it binds any new way to change them too (game.stet).
 - Stopping him, or changing the tiles while he works, gives "undecided". Stopping him leaves his clipboard as it was. A change of tiles at any other time takes the verdict away (game.stet).
 - He's given only the tiles. A change of the plan alone, even by Undo or Redo, leaves his search or his verdict exactly as it was (game.stet). That switching the room does so too is only tested.
@@ -130,7 +136,7 @@ Each of these holds for every set of tiles, and every plan. No proof covers what
 
 - Painting, turning, adding or removing a tile changes no other tile (design.stet).
 - Undo takes back the latest change, to the tiles and the plan together, and Redo restores it. What changes nothing is no step (game.stet). Going further back, or back past a reload, is only tested.
-- The list of recent designs drops none until 1,000 have come after it (recent.stet). That each design is put on the list, and that the list is saved, is only tested.
+- The list of recent designs holds up to 1,000. A new one goes last, and only the first on a full list is ever dropped (recent.stet). That the one dropped is the one that you used longest ago is only tested. So is putting each design on the list, and saving it.
 
 **Your plan**
 
@@ -144,7 +150,7 @@ Each of these holds for every set of tiles, and every plan. No proof covers what
 **The book, and links**
 
 - The book files each floor under its own score. A floor gets in just when its score is new or it needs fewer tiles than the one that's there, and no other floor changes. The best score is the highest in the book (book.stet).
-- From the saved designs, the book has for each score that they earn a floor with the fewest tiles, and has nothing that they didn't earn. Each floor has all of its design's tiles, copies too (book.stet). That a find is saved in the first place is only tested.
+- The book has just the scores that the saved designs earn. For each, it shows a design with the fewest tiles, counting copies (book.stet). That a find is saved in the first place is only tested.
 - A design's code reads back as the same tiles and plan. So do the two parts of a link, except that a plan with no tile becomes an empty 3 × 3 (code.stet, plan_code.stet, design.stet). Carrying them through storage or a link, and refusing a bad link, is only tested.
 
 ## What's only tested
