@@ -42,3 +42,34 @@ README.md gives the rule behind each of these, so none is counted as a bug.
 - **The block that you asked for can be gone in under three seconds.** With `RbrB`, choose 6 × 6. His 1 × 1 replaces it, and the only way to keep it in the room is to stop him, which earns no score. Should it stay within reach?
 - **The order of the tiles can decide whether there's a score.** `RbGB-GbGB-GbrB-RbBg-bbRB-bbrB-gGBB` scores 25. With A moved to the end, he's undecided. Removing the first of two copies can make that move.
 - **After a reload, Undo can go forward.** Add two tiles, press Undo, reload, and press Undo. The tile that you took back returns, since Undo then goes through the designs by when each was last on the workbench.
+
+## 2027-01-08, again, at 5077851
+
+This looked where the review above didn't. One small bug was found, in how the clipboard is drawn. The bug above is still open: a link that's opened first after a crash still isn't saved.
+
+### What was tried
+
+All but par was tried on the built page, in Chromium.
+
+- About 3,000 random actions on tiles and plans by mouse, touch and keys, with Undo and Redo, against a model written from README.md. They included 170 fits and 93 shared links. The tiles, cells, crosses, counts, fitted colors and links all agreed, and no dry run had a clash.
+- Par, by a new search of every set of up to five tiles. None beats par, and none scores 15, 20, 24, 30 or 36, so no par can be lowered. The hint about stripes works, and scores 9.
+- Back and Forward round a link, and in the middle of a search. A frozen tab, while another finds a floor. Two crashes in a row, three tabs opened at once after a crash, and saves in the older format. No floor was lost.
+- Storage that's full or blocked. The game goes on, and the page says that it couldn't save. If a save is cut short by hand, the page opens without it, and says nothing.
+- A book with two floors from the very end of his shift. It loaded in 0.6 seconds, or 2.4 on a processor slowed four times.
+- The site in a subfolder, Share with the clipboard refused, held keys, Caps Lock, a Russian keyboard, quick taps on neighboring cells, dark mode and high contrast.
+
+### Bugs
+
+**1. In high contrast, no size is ever seen to be crossed off.**
+
+Input: turn on forced colors, as a Windows contrast theme does. Here that was Chromium's emulation of `forced-colors: active`, both light and dark. Open `?tiles=bbbb`, and call the inspector.
+
+The right answer: all 36 sizes are crossed off. README.md says "Every size that he has moved on from is crossed off", and that "just those that he hasn't come to are blank".
+
+What it did: the stamp said "No block", and all 36 sizes looked untried. With the first tiles, 1 × 1, 2 × 1 and 1 × 2 looked untried too. In the key in Rules and hints, "not tried", "not settled" and "ruled out" look the same, as do "has a block" and "the smallest block". In the light theme the dry run's `?` marks can't be seen either. His verdict, and each size's label for a screen reader, are right.
+
+### For the owner to decide
+
+- **He all but stops in a hidden tab.** `GBBG-bRRb-rGGr-gbbg-BrrB-RggR` takes five seconds while you watch. Call him and switch tabs, and he hasn't finished after four minutes. He goes on when you come back, and the score is right. Should he hurry when nobody's watching?
+- **Removing a tile can change the one in your hand.** With those tiles, pick C in My plan, and remove A. The plan's cells follow their tiles, but your hand keeps the letter, so the next click lays what was D. Should it follow its tile too?
+- **Holding I a little too long stops him.** The key's first repeat counts as a second press, and gives "You stopped him". A double click on the button is already guarded against. Should the key be too?
