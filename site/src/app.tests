@@ -149,3 +149,37 @@ test "the rules explain plans" {
     expect tab.has_text(role(:dialog), words)
   }
 }
+
+const six_tiles = "GBBG-bRRb-rGGr-gbbg-BrrB-RggR"
+
+// Holds a key through three repeats. The stamp is the same after each, and is none while he works.
+fn hold(tab: BrowserTab, key: Str, stamps: [Text]) {
+  tab.key_down(key)
+  for _ in 0..3 {
+    tab.key_repeat(key)
+    expect tab.texts(css(".stamp")) == stamps
+    expect tab.is_visible("Stop the search") == stamps.is_empty()
+  }
+
+  tab.key_up(key)
+}
+
+test "a held I calls him once or stops him once, and a held Undo or Redo repeats" {
+  set_time_limit(120s)
+  tab = open_tab("/?tiles={six_tiles}")
+  hold(tab, "i", [])
+  wait(30s)
+  expect tab.texts(css(".stamp")) == ["Score 36"]
+  tab.press("i")
+  hold(tab, "i", ["Undecided No score"])
+
+  for _ in 0..3 { tab.click("Turn A") }
+  turned = bench_code(tab)
+  for (modifier, code) in [("ctrl", six_tiles), ("shift", turned)] {
+    tab.key_down(modifier)
+    tab.key_down("z")
+    for _ in 0..2 { tab.key_repeat("z") }
+    tab.key_up("z")
+    expect bench_code(tab) == code
+  }
+}
