@@ -183,3 +183,33 @@ test "a held I calls him once or stops him once, and a held Undo or Redo repeats
     expect bench_code(tab) == code
   }
 }
+
+// The first tiles take him under a second, so he finishes while the key is still down.
+test "whichever key calls him, and wherever the focus is, holding it calls him just once" {
+  set_time_limit(120s)
+  (target, key) = each(
+    ("Turn A", "i"),
+    (css(".call"), "i"),
+    (css(".call"), "enter"),
+    (css("#size-2-2"), "i"),
+    (css("#size-2-2"), "enter"),
+  )
+  tab = open_tab("/")
+  tab.focus(target)
+  tab.key_down(key)
+  var stamps = List<Text>()
+  for _ in 0..20 {
+    tab.key_repeat(key)
+    stamp = tab.texts(css(".stamp")).join("")
+    if stamps.last() != stamp { stamps.push(stamp) }
+    wait(100ms)
+  }
+
+  expect stamps == ["", "Score 3"]
+}
+
+test "whichever key stops him, holding it doesn't call him again" {
+  tab = open_tab("/")
+  tab.press_in(css(".call"), "space")
+  hold(tab, each("i", "enter"), ["Undecided No score"])
+}
