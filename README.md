@@ -19,7 +19,7 @@ To aim at a floor of your own, switch the room to My plan. Pick a tile there and
 
 To send him straight to one size, choose it on his clipboard. Tab stops there once, the arrow keys move, and Enter or Space chooses.
 
-The pattern book has a place for each of the 18 possible scores, and a star for using no more tiles than par. Share copies a link to your tiles and plan, and Rules and hints has tricks, keys and the meaning of his marks.
+The pattern book has a place for each of the 18 possible scores, and a star for using no more tiles than par. Share copies a link to your tiles and plan, and Rules and hints has tricks, keys and the meaning of his marks. One press of I calls or stops him once, however long it's held, while a held Undo or Redo repeats.
 
 The browser keeps the book, and the last 1,000 designs that were on the workbench in any tab. A design is the tiles and the plan together, so a change to either counts as one. The page opens with the latest, and Undo goes back through the others. Both outlast a crash of the browser. A tab shows the latest design until you first use it, and then keeps to its own. If two tabs save within a few milliseconds of each other, one of the saves may be lost.
 
@@ -162,7 +162,7 @@ Each of these holds for every set of tiles, and every plan. On the page, they re
 - That each way of changing the tiles takes the stamp and the floor off the page, or shows "Undecided".
 - That a game with copies keeps in step with one without, size by size, and that the frame shows the right letters. The sets are drawn at random, and two more lie just either side of the end of his shift.
 - That every score can be earned at par, and the book's stars and tally. Small sizes are also compared with a brute-force model.
-- What an edit does to its own tile, keys and the focus, links, saving, two tabs at once, and fitting a phone.
+- What an edit does to its own tile, keys, held keys and the focus, links, saving, two tabs at once, and fitting a phone.
 
 ## What's checked as it runs
 

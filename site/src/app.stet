@@ -17,7 +17,9 @@ const config = site.Config { base: "./" }
 view Page() {
   var listener = shortcuts.Listener()
 
-  <main on.keydown={if @listener.press(event, commands.list) is some(id) { commands.run(id) }}>
+  <main
+    on.keydown={if @listener.press(event, commands.list) is some(id) { commands.run(id, event) }}
+  >
     <header id="top" tabindex="-1">
       <hgroup>
         <h1>"Outwit the Floor Inspector"</h1>

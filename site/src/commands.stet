@@ -17,10 +17,11 @@ pub live list: List<Command<Action>> = [
   Command { id: Action.redo, label: "Redo", keys: "mod+shift+z" },
 ]
 
-pub fn run(chosen: Action) {
+pub fn run(chosen: Action, key: KeyEvent) {
   match chosen {
     :pick_up(tool) => bench.pick_up(tool)
-    :call_or_stop => call_or_stop()
+    // Each repeat of a held key would take back what the one before it did.
+    :call_or_stop => if not key.repeat { call_or_stop() }
     :undo => bench.undo()
     :redo => bench.redo()
   }
