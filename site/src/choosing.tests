@@ -96,6 +96,13 @@ test "he says neither if he's stopped before he has settled the size" {
   expect not tab.has_text(css(".report"), "as you asked")
 }
 
+const advice = "He may finish if you call him without choosing a size."
+
+// What he says, and whether his report advises a plain call.
+fn parting(tab: BrowserTab) -> (Text, Bool) {
+  (tab.texts(css(".quip")).join(""), tab.has_text(css(".detail"), advice))
+}
+
 test "he says neither if the size takes his whole shift, though a call would have scored" {
   set_time_limit(120s)
   tab = open_tab("/?tiles=BBrb-BBrr-BRrb-BRrr-RBbb-RBbr-RRbb-RRbr")
@@ -103,8 +110,38 @@ test "he says neither if the size takes his whole shift, though a call would hav
   wait(30s)
   expect stamp(tab) == "Undecided No score" and answer(tab) == "" and marked(tab, "open") == "5×5"
   expect tab.has_text(css(".detail"), "after 3,000,000 steps, with 0 of the 36 sizes ruled out")
+  expect parting(tab) == ("“Five o'clock.”", true) and not tab.screen().contains("fewer tiles")
   call_and_wait(tab)
-  expect stamp(tab) == "Score 2"
+  expect stamp(tab) == "Score 2" and not tab.screen().contains(advice)
+}
+
+test "he advises a plain call if he settled your size, and had too little left for a smaller one" {
+  set_time_limit(120s)
+  tab = open_tab("/?tiles=RbGB-GbGB-GbrB-RbBg-bbRB-bbrB-gGBB")
+  tab.click(size("6×5"))
+  wait(30s)
+  expect stamp(tab) == "Undecided No score" and answer(tab) == "Your tiles make no block of 6 × 5."
+  expect parting(tab) == ("“Five o'clock.”", true)
+  expect tab.texts(css(".detail")) == [
+    "Undecided. His shift ended after 3,000,000 steps, with 30 of the 36 sizes ruled out. An unfinished search earns no score. {advice}",
+  ]
+  call_and_wait(tab)
+  expect stamp(tab) == "Score 25"
+}
+
+test "he blames your tiles if he'd have come to your size anyway, and neither if you stop him" {
+  set_time_limit(120s)
+  tab = open_tab("/?tiles=gbBB-RgRB-bbgB-gbgB-rbGB-BbrG-GbbB")
+  for start in [size("2×2"), css(".call")] {
+    tab.click(start)
+    wait(30s)
+    expect stamp(tab) == "Undecided No score" and tab.count(css(".crossed")) == 30
+    expect parting(tab) == ("“Five o'clock. Next time, bring fewer tiles.”", false)
+  }
+
+  tab.click(size("6×6"))
+  tab.click("Stop the search")
+  expect parting(tab) == ("“I hadn't finished!”", false)
 }
 
 test "his answer outlasts a change of the plan, but not a reload" {
