@@ -2,7 +2,7 @@
 import ./block { is_ruled_out }
 import ./game { Game, Phase }
 import ./inspection { Answer, Finding, Inspection, steps_in_a_shift }
-import ./shape { Shape, largest }
+import ./shape { Shape, comes_before, largest }
 
 pub type Mood = stern | peering | smug | wary | rattled | outwitted | weary
 
@@ -54,6 +54,22 @@ pub proof fn his_answer_is_true(game: Game, answer: Answer, shape: Shape) {
   claim if words_for(answer) == "Your tiles make no block of {shape.label()}." {
     is_ruled_out(game.design.tiles, shape)
   }
+}
+
+// When his shift ends, he blames the tiles only if he has ruled out every size that usually comes
+// before a chosen one. Otherwise the choice may be what cost the score.
+pub proof fn his_advice_is_fair(inspection: Inspection) {
+  spec remark = remark_on(:reported(inspection))
+  spec is_out_of_time = inspection.verdict() is :undecided and inspection.steps == 3_000_000
+  spec has_skipped_a_size = inspection.asked is some(asked) and any shape: Shape {
+    comes_before(shape, asked) and not inspection.ruled_out().has(shape)
+  }
+
+  claim (remark.quip == "Five o'clock. Next time, bring fewer tiles.")
+    == (is_out_of_time and not has_skipped_a_size)
+  claim (remark.quip == "Five o'clock.") == (is_out_of_time and has_skipped_a_size)
+  claim remark.detail.ends_with("He may finish if you call him without choosing a size.")
+    == (is_out_of_time and has_skipped_a_size)
 }
 
 fn report_on(inspection: Inspection) -> Remark {
