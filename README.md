@@ -79,6 +79,7 @@ The ticket left these open. They were decided here, and the owner has agreed:
 - He goes on through the other sizes in his usual order, and doesn't try that one again.
 - Either sentence stays until the tiles change or he's called again. If he's stopped, or his shift ends, before he has settled that size, he says neither.
 - It's a visit like any other. You can stop him, it ends with his stamp, and it counts for the book. It has one shift, so a hard size can use up steps that he needed for a smaller one, and leave him undecided.
+- If his shift ends before he has ruled out every size that usually comes before yours, he says just "Five o'clock.", and his report adds "He may finish if you call him without choosing a size." At the end of any other shift, he tells you to bring fewer tiles.
 - The choice is for that visit alone. It isn't saved or shared, and is no step for Undo.
 
 The ticket left these open, so they were decided here:
@@ -116,6 +117,7 @@ Each of these holds for every set of tiles, and every plan. On the page, they re
 - When he says that your tiles make a block of that size, or make none, it's true of the tiles on the workbench (inspection.stet, game.stet, remarks.stet).
 - He gives that answer as soon as he has settled the size, and not before. It stays while he works on, if you stop him, and if you change only the plan (inspection.stet, game.stet).
 - If the answer is no, the size is crossed off. It's marked "has a block", or circled, just when the answer is yes (marks.stet).
+- He advises a plain call just when his shift ends before he has ruled out every size that usually comes before yours. He tells you to bring fewer tiles just when it ends otherwise (remarks.stet).
 - Choosing never changes the size of his smallest block or your score, as long as he finishes both with the choice and without it (inspection.stet). The book finds its floors again without your choice. That this gives the same block, and never takes more steps, is only tested.
 
 **Copies**
@@ -157,7 +159,7 @@ Each of these holds for every set of tiles, and every plan. On the page, they re
 
 - That the page draws what those rules work out: the floor, the frame, the clipboard, the score and the book. Tests read back every tile of a finished 3 × 2, 5 × 6 and 6 × 6 floor, and of all 18 pictures in a full book, and check that the drawn edges match inside and across. They check one set's dry run and attempts for clashes too, with and without a copy.
 - That the plan is drawn with the right tiles, letters and crosses, that it's never framed or scored, and that it can be laid by mouse, touch and keys, with all 36 cells in sight on a phone.
-- That a size can be chosen by mouse, touch and keys, with one stop for Tab, and that the room comes into sight. That his report shows his answer, that the chosen block is drawn matching and with the right letters, and that the choice isn't saved or shared.
+- That a size can be chosen by mouse, touch and keys, with one stop for Tab, and that the room comes into sight. That his report shows his answer and his advice, that the chosen block is drawn matching and with the right letters, and that the choice isn't saved or shared.
 - The words of the tag and of his report at every score, and that the tag's words fit inside it. That the sizes in his report have no space at which a line can break.
 - That each way of changing the tiles takes the stamp and the floor off the page, or shows "Undecided".
 - That a game with copies keeps in step with one without, size by size, and that the frame shows the right letters. The sets are drawn at random, and two more lie just either side of the end of his shift.

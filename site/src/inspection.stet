@@ -149,6 +149,13 @@ pub fn Inspection.ruled_out(self) -> List<Shape> {
   @shapes[from..if @search.is_exhausted() { @position + 1 } else { @position }]
 }
 
+// He was asked for a shape, and has yet to rule out some shape that usually comes before it.
+pub fn Inspection.is_out_of_turn(self) -> Bool {
+  asked = @asked else return false
+  ruled_out = @ruled_out()
+  @shapes.any(shape => shape.rank() < asked.rank() and not ruled_out.has(shape))
+}
+
 // He has moved on to a later shape, or to a later arrangement of the same one.
 pub spec fn Inspection.is_past(self, earlier: Inspection) -> Bool {
   is_tried_before(@asked, earlier.search.shape, @search.shape)

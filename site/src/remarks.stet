@@ -6,8 +6,8 @@ import ./shape { Shape, comes_before, largest }
 
 pub type Mood = stern | peering | smug | wary | rattled | outwitted | weary
 
-// The quip is in his own voice, and the detail gives the facts.
-pub data Remark { mood: Mood, quip: Text, detail: Text }
+// The quip is in his own voice, the detail gives the facts, and any advice follows them.
+pub data Remark { mood: Mood, quip: Text, detail: Text, advice: Text? = none }
 
 pub fn remark_on(phase: Phase) -> Remark {
   match phase {
@@ -68,8 +68,11 @@ pub proof fn his_advice_is_fair(inspection: Inspection) {
   claim (remark.quip == "Five o'clock. Next time, bring fewer tiles.")
     == (is_out_of_time and not has_skipped_a_size)
   claim (remark.quip == "Five o'clock.") == (is_out_of_time and has_skipped_a_size)
-  claim remark.detail.ends_with("He may finish if you call him without choosing a size.")
-    == (is_out_of_time and has_skipped_a_size)
+  claim if is_out_of_time and has_skipped_a_size {
+    remark.advice == "He may finish if you call him without choosing a size."
+  } else {
+    remark.advice is none
+  }
 }
 
 fn report_on(inspection: Inspection) -> Remark {
@@ -83,10 +86,15 @@ fn report_on(inspection: Inspection) -> Remark {
     }
     :undecided if inspection.can_go_on() =>
       undecided("I hadn't finished!", "You stopped him {progress}.")
-    :undecided => undecided(
-      "Five o'clock. Next time, bring fewer tiles.",
-      "His shift ended after {steps_in_a_shift.with_commas()} steps, {progress}.",
-    )
+    :undecided => {
+      reason = "His shift ended after {steps_in_a_shift.with_commas()} steps, {progress}."
+      if inspection.is_out_of_turn() {
+        advice = "He may finish if you call him without choosing a size."
+        Remark { ..undecided("Five o'clock.", reason), advice }
+      } else {
+        undecided("Five o'clock. Next time, bring fewer tiles.", reason)
+      }
+    }
   }
 }
 

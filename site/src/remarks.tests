@@ -15,3 +15,15 @@ test "nor can a line break inside the size that was chosen" {
   expect inspect(tiles, largest).answer() is some(answer)
     and words_for(answer).contains("6\u{a0}×\u{a0}6")
 }
+
+// These tiles score 25 on a plain call, with little of his shift to spare. A 5 × 5 comes just after
+// a 4 × 6, and just before a 6 × 5.
+test "he doesn't blame tiles that a plain call scores, whichever side of his block the size is" {
+  set_time_limit(120s)
+  (shape, opening) = each(
+    (Shape { width: 4, height: 6 }, "My knees!"),
+    (Shape { width: 6, height: 5 }, "Five o'clock."),
+  )
+  quip = remark_on(:reported(inspect(tiles_of("RbGB-GbGB-GbrB-RbBg-bbRB-bbrB-gGBB"), shape))).quip
+  expect quip.starts_with(opening) and not quip.contains("fewer tiles")
+}

@@ -17,7 +17,10 @@ pub view Report() {
       <div>
         <p class="quip">"“{@remark.quip}”"</p>
         if visit.answer is some(answer) { <p class="answer">{words_for(answer)}</p> }
-        <p class="detail">{@remark.detail}</p>
+        <p class="detail">
+          {@remark.detail}
+          if @remark.advice is some(advice) { " {advice}" }
+        </p>
       </div>
       if visit.verdict is some(verdict) { <Stamp verdict={verdict}/> }
     </div>
