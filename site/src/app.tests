@@ -1,5 +1,5 @@
 import test_tabs { BrowserTab, css, open_tab, role, wait }
-import ./helpers { endless_code }
+import ./helpers { endless_code, six_tiles }
 import ./page_helpers { bench_code, call_and_wait, click_edge }
 
 with test_tabs
@@ -149,8 +149,6 @@ test "the rules explain plans" {
     expect tab.has_text(role(:dialog), words)
   }
 }
-
-const six_tiles = "GBBG-bRRb-rGGr-gbbg-BrrB-RggR"
 
 // Holds a key through three repeats. The stamp is the same after each, and is none while he works.
 fn hold(tab: BrowserTab, key: Str, stamps: [Text]) {

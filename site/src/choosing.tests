@@ -1,10 +1,9 @@
 import test_tabs { BrowserTab, css, open_blank_tab, open_tab, role, wait }
 import ./drawing_helpers { expect_block, read_drawing, tile_at }
+import ./helpers { six_tiles }
 import ./page_helpers { call_and_wait, click_edge }
 
 with test_tabs
-
-const six_tiles = "GBBG-bRRb-rGGr-gbbg-BrrB-RggR"
 
 // `name` is a size as it's written on the clipboard, such as "2×2".
 fn size(name: Str) -> Text { css(".clipboard button", text: name) }

@@ -8,6 +8,9 @@ pub fn tiles_of(text: Str) -> List<Tile> { code.read(text) else panic("the test 
 // A full rack, with no copies, that fits together in too many ways for one shift.
 pub const endless_code = "gbBB-RgRB-bbgB-gbgB-rbGB-BbrG-GbbB-bbbb"
 
+// They score 36, and take him a few seconds.
+pub const six_tiles = "GBBG-bRRb-rGGr-gbbg-BrrB-RggR"
+
 // A design at par for each goal, in order. These are spoilers.
 pub const par_codes: List<Text> = [
   "RbrB",
