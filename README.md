@@ -35,6 +35,7 @@ The browser keeps the book, and the last 1,000 designs that were on the workbenc
 - A plan is said to repeat just when it's full and every joint matches, across its opposite sides too. After Fit my tiles, it repeats.
 - Only his finished search earns a score, and the plan never affects it.
 - One Undo brings back your tiles and plan as they were.
+- Adding or removing other tiles never changes the tile in your hand.
 - A size that you choose is the first that he tries. He says that your tiles make a block of it, or make none, only when that's so.
 
 Two tiles are copies when all four edges have the same color and the same tab or notch, as the tiles now face, wherever they stand.
@@ -55,6 +56,8 @@ The brief left these open, so they were decided here:
 
 - A plan is a grid from 1 × 1 to 6 × 6, at first an empty 3 × 3. Resizing keeps the top left cells, and new cells are empty.
 - A cell follows its own workbench tile, even a copy. Painting or turning a tile changes all its cells. Removing it empties them, and other cells keep their tiles under their new letters.
+- The tile in your hand stays there, under its new letter, when another is added or removed, even by Undo or Redo. If you remove the one that you hold, you get the one that takes its letter, or the last if there's none. A link or a floor from the book keeps the letter in the same way, and so does undoing or redoing it. Empty stays Empty.
+- Undo and Redo go by the tiles before and after. So if a copy comes or goes among copies that stand side by side, and you hold one of them, they can't tell which it was, and leave any of them in your hand. Past a reload, or in a tab that follows another, any step that adds or removes just one tile is taken for that, even if it was a link or a floor.
 - Each cell has a joint at its right and one below, wrapping round to the opposite side, even onto itself. A joint of two laid cells that don't match is a clash. It's marked with a cross, at both ends if it wraps, and counted once.
 - Fit my tiles needs a full plan, and repaints just the tiles that are in it. Edges that joints tie together, directly or through others, form a group. Reading the cells row by row, each new group's right edges become the next of blue tab, red tab, gold tab, blue notch, red notch and gold notch, starting over after six, and its left edges get the match. Bottom and top edges go the same way, from blue tab again. It does this even to a plan that already repeats.
 - He ignores the plan, and may find a smaller block. A plan is never framed, spread or scored as his block.
@@ -147,6 +150,8 @@ Each of these holds for every set of tiles, and every plan. On the page, they re
 - After a fit, a full plan repeats. A fit changes no cell, and no tile that isn't in the plan (fit.stet, joints.stet, design.stet). Which color each group gets is only tested, against a model.
 - Every laid cell names a tile that's on the workbench. Removing a tile empties just its cells, and the others keep their tiles. Painting, turning or adding a tile changes no cell's letter (design.stet).
 - Laying or emptying a cell changes no other, and resizing keeps the top left cells and adds empty ones. Neither changes a tile (plan.stet, design.stet).
+- Your hand is Empty, or has a tile that's on the workbench. Adding, copying or removing another tile leaves the same one in it. Removing the one that you hold, a link or a floor leaves the same letter, or the last (game.stet).
+- An Undo or Redo that adds or removes just one other tile leaves the same tile in your hand, or a copy of it, unless that step was a link or a floor, which keeps the letter (hand.stet, game.stet). Which copy it is, and what you get when it takes away the one that you hold, are only tested.
 - A design that's made from a floor has its tiles, and its block as the plan (design.stet). That the book's button opens it is only tested.
 
 **The book, and links**
@@ -176,7 +181,7 @@ It's all in site/src, with tests and styles beside the files that they belong to
 
 | Part | Files |
 |-|-|
-| Rules | tile, copies, shape, block, search, inspection, marks, plan, joints, fit, design, game, recent, code, plan_code, hints, dry_run, book |
+| Rules | tile, copies, shape, block, search, inspection, marks, plan, joints, fit, design, hand, game, recent, code, plan_code, hints, dry_run, book |
 | State | bench, visit, progress, commands, sharing |
 | Views | app, workbench, tile_card, room, planner, plan_grid, report, remarks, pattern_book, help |
 | Drawings | tile_art, floor_art, portrait, props |

@@ -22,7 +22,7 @@ live saved = storage.slot(
   "designs",
   Recent { codes: [@lone_code.value] },
   area: :unsent,
-  on.outside_change: if not @is_in_use { @game = saved_game() },
+  on.outside_change: if not @is_in_use { @game.catch_up_with(saved_game()) },
 )
 
 var is_in_use = false
@@ -45,12 +45,13 @@ fn first_design() -> Design {
 
 pub fn pick_up(chosen: Tool) { @tool = chosen }
 
+pub fn pick_tile(index: Int?) { @game.pick(index) }
+
 pub fn show(chosen: Scene) { @scene = chosen }
 
 pub fn apply(change: Change) {
-  var changed = copy @design
-  changed.apply(change)
-  adopt(changed)
+  @is_in_use = true
+  if @game.apply(change) { save_design() }
 }
 
 pub fn undo() {

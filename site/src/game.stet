@@ -1,18 +1,25 @@
-// The player's design and the inspector's visit. They're one value, so that no handler can
-// change the tiles and leave him talking about the old ones.
+// The player's design, the tile in their hand and the inspector's visit. They're one value, so that
+// no handler can change the tiles and leave the hand or the inspector with the old ones.
 import extra/undo { History }
 import ./block { is_ruled_out, stays_ruled_out }
 import ./copies { without_copies }
-import ./design { Design }
+import ./design { Change, Design }
+import ./hand { follow, is_one_other_tile_apart }
 import ./inspection { Answer, Inspection, Verdict }
 import ./shape { Shape }
 
 // He's `interrupted` if the tiles were changed while he was searching.
 pub type Phase = away | interrupted | searching(Inspection) | reported(Inspection)
 
+// A design `is_adopted` if it came whole, from a link or the book, and not by a change to the last.
+pub type Version { design: Design, is_adopted: Bool = false }
+
 pub type Game {
   pub readonly design: Design,
-  pub readonly history: History<Design>,
+  is_adopted: Bool = false,
+  pub readonly history: History<Version>,
+  // The position of the tile that a click lays in the plan, or none for emptying cells.
+  pub readonly hand: Int? = 0,
   pub readonly phase: Phase = :away,
 }
   // What he's searching, or has reported on, is what's on the workbench, less any copies.
@@ -24,13 +31,14 @@ pub type Game {
   // He reports as soon as he has finished, or his shift is over.
   claim if @phase is :searching(inspection) { inspection.can_go_on() }
   claim @history.max_steps == 1000
+  claim if @hand is some(held) { 0 <= held < @design.tiles.size }
 
 // Undo goes back through `earlier`, from its end.
 pub fn Game.new(design: Design, earlier: [Design]) -> Game {
   claim result.design == design and result.phase is :away
 
-  var history = History<Design>.new()
-  for step in earlier { history.record(step) }
+  var history = History<Version>.new()
+  for step in earlier { history.record(Version { design: step }) }
   Game { design, history }
 }
 
@@ -83,35 +91,95 @@ spec fn Game.has_right_visit_after(self, before: Game) -> Bool {
   if before.phase is :searching(_) { @verdict() is some(:undecided) } else { @phase is :away }
 }
 
-// This, `undo` and `redo` return false if they had nothing to change.
+// The hand has the same letter, or the last if there's none. Empty stays Empty.
+spec fn Game.keeps_letter_of(self, before: Game) -> Bool {
+  @hand == before.hand.map(held => min(held, @design.tiles.size - 1))
+}
+
+// If the two differ by just one other tile, the hand has the same tile or a copy of it.
+spec fn Game.keeps_tile_of(self, before: Game) -> Bool {
+  held = before.hand else return @hand is none
+  now = @hand else return false
+  not is_one_other_tile_apart(held, before.design.tiles, @design.tiles)
+    or @design.tiles[now] == before.design.tiles[held]
+}
+
+pub fn Game.pick(edit self, hand: Int?) {
+  require if hand is some(held) { 0 <= held < @design.tiles.size } else { true }
+  claim identical(self, Game { ..old self, hand })
+
+  @hand = hand
+}
+
+// This, `adopt`, `undo` and `redo` return false if they had nothing to change.
+pub fn Game.apply(edit self, change: Change) -> ignorable Bool {
+  require if change is :remove(index) { index >= 0 } else { true }
+  claim result == (@design != old @design)
+  claim if result { @has_right_visit_after(old self) } else { identical(self, old self) }
+  claim if result { @designs_when_undone_and_redone() == (old @design, @design) }
+
+  // Only the removal of an earlier tile moves the hand, which goes with its own tile.
+  claim if change is :remove(removed) and old @hand is some(held) and removed < held {
+    @hand == held - 1
+  } else {
+    @keeps_letter_of(old self)
+  }
+
+  claim if old @hand is some(held) and change is :remove(_) | :add | :duplicate(_) {
+    change == :remove(held)
+      or (@hand is some(now) and @design.tiles[now] == (old @design).tiles[held])
+  }
+
+  var design = copy @design
+  design.apply(change)
+  if change is :remove(removed) and @hand is some(held) and removed < held { @hand = held - 1 }
+  @take_step(Version { design })
+}
+
 pub fn Game.adopt(edit self, design: Design) -> ignorable Bool {
   claim @design == design and result == (design != old @design)
   claim if result { @has_right_visit_after(old self) } else { identical(self, old self) }
+  claim @keeps_letter_of(old self) and (@is_adopted or not result)
 
-  if design == @design { return false }
-  @history.record(@design)
-  @replace_design(design)
+  @take_step(Version { design, is_adopted: true })
+}
+
+fn Game.take_step(edit self, take next: Version) -> Bool {
+  if next.design == @design { return false }
+  @history.record(@version())
+  @go_to(next, keeps_letter: true)
   true
 }
 
 pub fn Game.undo(edit self) -> ignorable Bool {
   claim result == (old @history).can_undo()
   claim if result { @has_right_visit_after(old self) } else { identical(self, old self) }
+  claim if old @is_adopted { @keeps_letter_of(old self) } else { @keeps_tile_of(old self) }
 
-  var design = copy @design
-  if not @history.undo(edit design) { return false }
-  @replace_design(design)
+  var version = @version()
+  if not @history.undo(edit version) { return false }
+  @go_to(version, keeps_letter: @is_adopted)
   true
 }
 
 pub fn Game.redo(edit self) -> ignorable Bool {
   claim result == (old @history).can_redo()
   claim if result { @has_right_visit_after(old self) } else { identical(self, old self) }
+  claim if @is_adopted { @keeps_letter_of(old self) } else { @keeps_tile_of(old self) }
 
-  var design = copy @design
-  if not @history.redo(edit design) { return false }
-  @replace_design(design)
+  var version = @version()
+  if not @history.redo(edit version) { return false }
+  @go_to(version, keeps_letter: version.is_adopted)
   true
+}
+
+// Takes on the design and the history of a game that was saved elsewhere.
+pub fn Game.catch_up_with(edit self, take other: Game) {
+  claim @design == other.design and identical(@history, other.history)
+  claim @has_right_visit_after(old self) and @keeps_tile_of(old self)
+
+  @go_to(other.version(), keeps_letter: false)
+  @history = other.history
 }
 
 // Whatever is put over the player's tiles or plan, Undo brings them back, and Redo takes that Undo
@@ -124,18 +192,35 @@ pub proof fn a_change_can_be_taken_back(before: Game, design: Design) {
 spec fn designs_after_undo_and_redo(before: Game, design: Design) -> (Design, Design) {
   var game = copy before
   game.adopt(design)
+  game.designs_when_undone_and_redone()
+}
+
+spec fn Game.designs_when_undone_and_redone(self) -> (Design, Design) {
+  var game = copy self
   game.undo()
   undone = game.design
   game.redo()
   (undone, game.design)
 }
 
-fn Game.replace_design(edit self, take design: Design) {
-  if design.tiles != @design.tiles {
+fn Game.version(self) -> Version { Version { design: @design, is_adopted: @is_adopted } }
+
+fn Game.go_to(edit self, take version: Version, keeps_letter: Bool) {
+  tiles = version.design.tiles
+  if tiles != @design.tiles {
     @phase = if @phase is :searching(_) { :interrupted } else { :away }
   }
 
-  @design = design
+  if @hand is some(held) {
+    @hand = if keeps_letter {
+      min(held, tiles.size - 1)
+    } else {
+      follow(held, @design.tiles, tiles)
+    }
+  }
+
+  @design = version.design
+  @is_adopted = version.is_adopted
 }
 
 pub fn Game.begin_search(edit self) {

@@ -7,11 +7,7 @@ import ./plan_grid { PlanGrid }
 import ./shape { Length, Shape, longest_side }
 import ./tile_art { TileFace, TileLetter }
 
-// The position of the tile that a click lays, or none for emptying cells.
-var picked: Int? = 0
-
-// If that tile has been removed, the last one is in hand.
-live in_hand = @picked.map(index => min(index, bench.design.tiles.size - 1))
+live in_hand = bench.game.hand
 
 pub view Planner() {
   live shape = bench.design.plan.shape
@@ -70,7 +66,7 @@ view Palette() {
       <button
         aria-label="Lay {tile_name(index)}"
         aria-pressed={@in_hand == index}
-        on.click={@picked = index}
+        on.click={bench.pick_tile(index)}
       >
         <svg class="swatch" viewBox="-68 -68 136 136" aria-hidden="true">
           <TileFace tile={tile}/>
@@ -78,7 +74,7 @@ view Palette() {
         </svg>
       </button>
     }
-    <button aria-pressed={@in_hand is none} on.click={@picked = none}>
+    <button aria-pressed={@in_hand is none} on.click={bench.pick_tile(none)}>
       <Icon name={icons.eraser}/>"Empty"
     </button>
   </div>
