@@ -57,3 +57,56 @@ inBothThemes("the dry run's four gaps show, and so do the sizes that he marks", 
   for (let at = 0; at < 4; at++) assert(await shows(browser, ".gap", at), "a ? can't be seen");
   assert.equal((await sizesMarkedBy(browser, "Call the inspector", "No block")).length, 36);
 });
+
+// The marks are read from the key, so a new one is tried too. The figures are taken out of each
+// picture, since a bolder type alone is too little to go by.
+inBothThemes("no two marks look alike, in the key or on the clipboard", async browser => {
+  await browser.open();
+  await browser.click("Rules and hints");
+  const marks = await browser.run(() => [...document.querySelectorAll(".mark-key dt")].map(entry => entry.className));
+  assert(marks.length >= 5);
+
+  const pictures = { key: [], clipboard: [] };
+  await browser.run(() => document.querySelectorAll(".mark-key dt").forEach(entry => (entry.textContent = "\u00a0")));
+  for (const at of marks.keys()) pictures.key.push(await browser.look(".mark-key dt", at));
+
+  await browser.click("Close");
+  await browser.run(() => void (document.querySelector(".clipboard button").textContent = ""));
+  for (const mark of marks) {
+    await browser.run(mark => void (document.querySelector(".clipboard li").className = mark), mark);
+    pictures.clipboard.push(await browser.look(".clipboard li"));
+  }
+
+  const alike = Object.entries(pictures).flatMap(([place, looks]) =>
+    marks.flatMap((mark, at) =>
+      marks.slice(0, at).filter((_, other) => !differ(looks[at], looks[other])).map(other => `${place}: ${other} and ${mark}`)));
+  assert.deepEqual(alike, []);
+});
+
+// The mortar is a background too, so whatever was drawn to show against it has to show without it.
+inBothThemes("everything that's drawn on the bare floor shows", async browser => {
+  const unseen = [];
+  async function tryAllIn(drawing) {
+    const parts = `${drawing} > :is(text, rect, path, circle)`;
+    const names = await browser.run(parts => [...document.querySelectorAll(parts)].map(part => part.classList.value), parts);
+    assert(names.length > 0);
+    for (const [at, name] of names.entries()) {
+      if (!(await shows(browser, parts, at))) unseen.push(name);
+    }
+  }
+
+  await browser.open("?tiles=bbbb");
+  await tryAllIn(".dry-run");
+
+  // His attempt is gone in a moment, so this keeps a still copy of it.
+  await browser.run(async () => {
+    document.querySelector("#size-2-2").click();
+    while (!document.querySelector(".attempt")) await new Promise(requestAnimationFrame);
+    const floor = document.querySelector(".floor");
+    floor.after(floor.cloneNode(true));
+    floor.style.display = "none";
+  });
+  await browser.waitFor(".stamp", "No block");
+  await tryAllIn(".attempt");
+  assert.deepEqual(unseen, []);
+});
