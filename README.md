@@ -5,7 +5,7 @@ A puzzle about Wang tiles, in HTML and SVG. You design up to eight square tiles.
 It's written in Stet, whose pages are experimental, and has been tried only in Chromium.
 
     stet run --watch    # serves the page, and needs Node 22.15 or later
-    stet test           # some tests need Chromium
+    stet test --scripts # some tests need Chromium, as do the scripts in test/
     stet prove
     stet release        # writes the site to site/dist
 
@@ -166,6 +166,7 @@ Each of these holds for every set of tiles, and every plan. On the page, they re
 - That the plan is drawn with the right tiles, letters and crosses, that it's never framed or scored, and that it can be laid by mouse, touch and keys, with all 36 cells in sight on a phone.
 - That a size can be chosen by mouse, touch and keys, with one stop for Tab, and that the room comes into sight. That his report shows his answer and his advice, that the chosen block is drawn matching and with the right letters, and that the choice isn't saved or shared.
 - The words of the tag and of his report at every score, and that the tag's words fit inside it. That the sizes in his report have no space at which a line can break.
+- That in high contrast, light or dark, no two of his five marks look alike, on the clipboard or in its key, and that the `?` marks and his chalk lines show. test/high_contrast.mjs compares their pixels, with Chromium's emulation of forced colors.
 - That each way of changing the tiles takes the stamp and the floor off the page, or shows "Undecided".
 - That a game with copies keeps in step with one without, size by size, and that the frame shows the right letters. The sets are drawn at random, and two more lie just either side of the end of his shift.
 - That every score can be earned at par, and the book's stars and tally. Small sizes are also compared with a brute-force model.

@@ -10,29 +10,25 @@ function differ(first, second) {
   return first.filter((shade, at) => Math.abs(shade - second[at]) > 96).length >= 40;
 }
 
-// Whether the element looks any different from what's behind it.
-async function shows(browser, selector, at) {
-  const setVisibility = value =>
-    browser.run((selector, at, value) => void (document.querySelectorAll(selector)[at].style.visibility = value), selector, at, value);
-  const shown = await browser.look(selector, at);
+// The classes of those matches that look no different from what's behind them.
+async function unseenAmong(browser, selector) {
+  const setVisibility = value => browser.run((selector, value) => [...document.querySelectorAll(selector)].map(element => {
+    element.style.visibility = value;
+    return element.classList.value;
+  }), selector, value);
+  const shown = await browser.look(selector);
+  assert(shown.length > 0);
   await setVisibility("hidden");
-  const hidden = await browser.look(selector, at);
-  await setVisibility("");
-  return differ(shown, hidden);
-}
-
-async function lookAtSizes(browser) {
-  const pictures = [];
-  for (let at = 0; at < 36; at++) pictures.push(await browser.look(".clipboard li", at));
-  return pictures;
+  const hidden = await browser.look(selector);
+  return (await setVisibility("")).filter((_, at) => !differ(shown[at], hidden[at]));
 }
 
 // The sizes that look different once he has been called by that button, and has finished.
 async function sizesMarkedBy(browser, button, stamp) {
-  const before = await lookAtSizes(browser);
+  const before = await browser.look(".clipboard li");
   await browser.click(button);
   await browser.waitFor(".stamp", stamp);
-  const after = await lookAtSizes(browser);
+  const after = await browser.look(".clipboard li");
   return (await browser.texts(".clipboard li")).filter((_, at) => differ(before[at], after[at]));
 }
 
@@ -54,7 +50,7 @@ inBothThemes("the dry run's four gaps show, and so do the sizes that he marks", 
 
   await browser.open("?tiles=bbbb");
   assert.deepEqual(await browser.texts(".gap"), ["?", "?", "?", "?"]);
-  for (let at = 0; at < 4; at++) assert(await shows(browser, ".gap", at), "a ? can't be seen");
+  assert.deepEqual(await unseenAmong(browser, ".gap"), []);
   assert.equal((await sizesMarkedBy(browser, "Call the inspector", "No block")).length, 36);
 });
 
@@ -66,15 +62,14 @@ inBothThemes("no two marks look alike, in the key or on the clipboard", async br
   const marks = await browser.run(() => [...document.querySelectorAll(".mark-key dt")].map(entry => entry.className));
   assert(marks.length >= 5);
 
-  const pictures = { key: [], clipboard: [] };
   await browser.run(() => document.querySelectorAll(".mark-key dt").forEach(entry => (entry.textContent = "\u00a0")));
-  for (const at of marks.keys()) pictures.key.push(await browser.look(".mark-key dt", at));
+  const pictures = { key: await browser.look(".mark-key dt"), clipboard: [] };
 
   await browser.click("Close");
   await browser.run(() => void (document.querySelector(".clipboard button").textContent = ""));
   for (const mark of marks) {
     await browser.run(mark => void (document.querySelector(".clipboard li").className = mark), mark);
-    pictures.clipboard.push(await browser.look(".clipboard li"));
+    pictures.clipboard.push(...(await browser.look(".clipboard li:first-child")));
   }
 
   const alike = Object.entries(pictures).flatMap(([place, looks]) =>
@@ -85,18 +80,9 @@ inBothThemes("no two marks look alike, in the key or on the clipboard", async br
 
 // The mortar is a background too, so whatever was drawn to show against it has to show without it.
 inBothThemes("everything that's drawn on the bare floor shows", async browser => {
-  const unseen = [];
-  async function tryAllIn(drawing) {
-    const parts = `${drawing} > :is(text, rect, path, circle)`;
-    const names = await browser.run(parts => [...document.querySelectorAll(parts)].map(part => part.classList.value), parts);
-    assert(names.length > 0);
-    for (const [at, name] of names.entries()) {
-      if (!(await shows(browser, parts, at))) unseen.push(name);
-    }
-  }
-
+  const shapes = ":is(text, rect, path, circle)";
   await browser.open("?tiles=bbbb");
-  await tryAllIn(".dry-run");
+  assert.deepEqual(await unseenAmong(browser, `.dry-run > ${shapes}`), []);
 
   // His attempt is gone in a moment, so this keeps a still copy of it.
   await browser.run(async () => {
@@ -107,6 +93,5 @@ inBothThemes("everything that's drawn on the bare floor shows", async browser =>
     floor.style.display = "none";
   });
   await browser.waitFor(".stamp", "No block");
-  await tryAllIn(".attempt");
-  assert.deepEqual(unseen, []);
+  assert.deepEqual(await unseenAmong(browser, `.attempt > ${shapes}`), []);
 });

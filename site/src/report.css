@@ -109,6 +109,18 @@ dt, dd { margin: 0; color: inherit; }
 .made { background: #cfe0f5; color: #1f4f8f; font-weight: 700; }
 .circled { background: #1f4f8f; color: #fff; font-weight: 700; }
 
+/* High contrast would take those backgrounds away, so there each mark is a shape in the reader's own colors. */
+@media (forced-colors: active) {
+  .clipboard li, dt { forced-color-adjust: none; }
+  .clipboard button { border-color: CanvasText; }
+  .clipboard button:focus-visible { outline-color: Highlight; }
+  .untried, .open, .crossed, .made { background: Canvas; color: CanvasText; }
+  .crossed { background-image: linear-gradient(to top left, #0000 46%, CanvasText 48% 52%, #0000 54%); }
+  .open { outline: 3px dashed; outline-offset: -3px; }
+  .made { outline: 3px solid; outline-offset: -3px; }
+  .circled { background: CanvasText; color: Canvas; }
+}
+
 @media (max-width: 74rem) {
   .report { grid-template-columns: 5.5rem minmax(0, 1fr) auto; }
   .speech { flex-wrap: wrap; justify-content: center; }

@@ -50,6 +50,12 @@
   font-size: 0.85rem;
 }
 
+/* High contrast takes the mortar away, and leaves a drawing's colors as they are. */
+@media (forced-colors: active) {
+  .gap { fill: CanvasText; }
+  .chalk, .lens path { stroke: CanvasText; }
+}
+
 @media (max-width: 56rem) {
   .room { min-height: min(92vw, 28rem); }
 }

@@ -102,23 +102,20 @@ class Browser {
     }
   }
 
-  // How bright each pixel of an element is, from 0 to 255. `at` picks one of several.
-  async look(selector, at = 0) {
-    const clip = await this.run((selector, at) => {
-      const element = document.querySelectorAll(selector)[at];
-      element.scrollIntoView({ block: "nearest", behavior: "instant" });
-      const { x, y, width, height } = element.getBoundingClientRect();
-      const [left, top, across, down] = [x + scrollX, y + scrollY, width, height].map(Math.round);
-      return { x: left, y: top, width: across, height: down, scale: 1 };
-    }, selector, at);
-    const { data } = await this.send("Page.captureScreenshot", { clip });
-    return this.run(async data => {
-      const picture = await createImageBitmap(new Blob([Uint8Array.from(atob(data), byte => byte.charCodeAt())]));
-      const pen = new OffscreenCanvas(picture.width, picture.height).getContext("2d");
+  // A picture of each match: how bright its pixels are, from 0 to 255.
+  async look(selector) {
+    await this.run(selector => document.querySelector(selector).scrollIntoView({ block: "center", behavior: "instant" }), selector);
+    const { data } = await this.send("Page.captureScreenshot");
+    return this.run(async (selector, data) => {
+      const screen = await createImageBitmap(new Blob([Uint8Array.from(atob(data), byte => byte.charCodeAt())]));
+      const pen = new OffscreenCanvas(screen.width, screen.height).getContext("2d");
       pen.filter = "grayscale(1)";
-      pen.drawImage(picture, 0, 0);
-      return [...pen.getImageData(0, 0, picture.width, picture.height).data].filter((_, at) => at % 4 === 0);
-    }, data);
+      pen.drawImage(screen, 0, 0);
+      return [...document.querySelectorAll(selector)].map(element => {
+        const { x, y, width, height } = element.getBoundingClientRect();
+        return [...pen.getImageData(...[x, y, width, height].map(Math.round)).data].filter((_, at) => at % 4 === 0);
+      });
+    }, selector, data);
   }
 
   // Presses the button that has this label or this text.
