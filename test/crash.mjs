@@ -12,19 +12,11 @@ const own = ["BRbg-GBgr-RGrb-gBRb-GBgr", "BRbg-GBgr-RGrb-gBRb", "BRbg-GBgr-RGrb-
 const linked = "GGgg-RRrr";
 const promise = "Undo brings back your own.";
 
-function afterACrash(title, check) {
-  test(title, { timeout: 120_000 }, () => withBrowser(async browser => {
-    await browser.open();
-    for (const button of ["Copy A", "Turn D", "Copy B", "Call the inspector"]) await browser.click(button);
-    await browser.waitFor(".stamp", "Score 3");
-    await sleep(2000);
-    await browser.kill();
+// Each of these runs in its own copy of the crashed profile.
+const checks = [];
 
-    // Chromium writes local storage to disk a few seconds late, which a slow machine might allow it.
-    rmSync(join(browser.profile, "Default", "Local Storage"), { recursive: true });
-    await browser.start();
-    await check(browser);
-  }));
+function afterACrash(title, check) {
+  checks.push({ title, check });
 }
 
 // Reads the tiles on the workbench back from their edges' labels, as a code.
@@ -67,4 +59,75 @@ afterACrash("a link's tiles and plan are saved", async browser => {
   assert.deepEqual([await tiles(browser), await cells(browser)], [linked, "ABBA"]);
   await browser.click("Undo");
   assert.deepEqual([await tiles(browser), await cells(browser)], [own[0], "xxxxxxxxx"]);
+});
+
+// The page's first IndexedDB database, which has what the crash took, stays shut until `wakeDisk()`.
+function stallDisk() {
+  const open = indexedDB.open;
+  const woken = new Promise(resolve => (window.wakeDisk = resolve));
+  indexedDB.open = (...values) => {
+    indexedDB.open = open;
+    const request = indexedDB.open(...values);
+    request.addEventListener("success", event => {
+      event.stopImmediatePropagation();
+      woken.then(() => request.dispatchEvent(new Event("success")));
+    }, { once: true });
+    return request;
+  };
+}
+
+// Whatever is done before the player's work comes back, nothing of either is lost.
+for (const { link, buttons = [], designs, notice, stamp, book = ["3"] } of [
+  { designs: own },
+  { link: linked, designs: [linked, ...own], notice: promise },
+  { link: own[0], designs: own, notice: "already on your workbench" },
+  { link: own[2], designs: [own[2], ...own], notice: promise },
+  { link: own[3], designs: [own[3], ...own], notice: promise },
+  { link: linked, buttons: ["Remove A"], designs: ["RRrr", linked, ...own] },
+  { link: linked, buttons: ["Undo"], designs: own },
+  { link: linked, buttons: ["Undo", "Redo"], designs: [linked, ...own], notice: promise },
+  { link: linked, buttons: ["Call the inspector"], designs: [linked, ...own], notice: promise, stamp: "Score 1", book: ["1", "3"] },
+  { buttons: ["Remove A"], designs: ["GBgr-RGrb", own[3], ...own] },
+  { buttons: ["2×2"], designs: [own[3], ...own], stamp: "Score 3" },
+]) {
+  afterACrash(`with a slow disk: ${[link ?? "no link", ...buttons].join(", ")}`, async browser => {
+    await browser.send("Page.enable");
+    const stall = await browser.send("Page.addScriptToEvaluateOnNewDocument", { source: `(${stallDisk})()` });
+    await browser.open(link ? `?tiles=${link}` : "");
+    await browser.send("Page.removeScriptToEvaluateOnNewDocument", stall);
+    for (const button of buttons) await browser.click(button);
+    if (stamp) await browser.waitFor(".stamp", stamp);
+    const isPromised = async () => (await browser.texts(".toast")).join().includes(promise);
+    await sleep(300);
+    assert(!(await isPromised()), "Undo was promised too soon");
+
+    await browser.run(() => window.wakeDisk());
+    await browser.waitFor(".best", "Best 3 of 36");
+    await browser.finishWithDisk();
+    if (notice) await browser.waitFor(".toast", notice);
+    assert.equal(await isPromised(), notice === promise);
+    assert.deepEqual(await browser.texts(".stamp"), stamp ? [stamp] : []);
+
+    const saved = await browser.run(() =>
+      Object.fromEntries(Object.keys(localStorage).map(key => [key.split("/").pop(), localStorage[key]])));
+    const codes = JSON.parse(saved.designs).codes;
+    assert.equal(codes.at(-1), designs[0]);
+    assert.deepEqual(new Set(codes), new Set([...designs, link ?? own[0]]));
+    assert.deepEqual(await undoAll(browser), designs);
+    await browser.open();
+    assert.deepEqual(await browser.texts("button.leaf strong"), book);
+  });
+}
+
+await withBrowser(async crashed => {
+  await crashed.open();
+  for (const button of ["Copy A", "Turn D", "Copy B", "Call the inspector"]) await crashed.click(button);
+  await crashed.waitFor(".stamp", "Score 3");
+  await sleep(2000);
+  await crashed.finishWithDisk();
+  await crashed.kill();
+
+  // Chromium writes local storage to disk a few seconds late, which a slow machine might allow it.
+  rmSync(join(crashed.profile, "Default", "Local Storage"), { recursive: true });
+  for (const { title, check } of checks) await test(title, { timeout: 120_000 }, () => withBrowser(check, crashed.profile));
 });

@@ -1,7 +1,7 @@
 // Drives the built site in Chromium, for what a page test can't do: killing the browser, and
 // forcing its colors.
 import { spawn } from "node:child_process";
-import { mkdtempSync, readFileSync, rmSync } from "node:fs";
+import { cpSync, mkdtempSync, readFileSync, rmSync } from "node:fs";
 import { createServer } from "node:http";
 import { tmpdir } from "node:os";
 import { extname, join } from "node:path";
@@ -21,10 +21,11 @@ const server = createServer((request, response) => {
 await new Promise(resolve => server.listen(0, "127.0.0.1", resolve));
 server.on("connection", socket => socket.unref()).unref();
 
-// Runs `use` with a browser in a new profile, and leaves nothing behind.
-export async function withBrowser(use) {
+// Runs `use` with a browser in a new profile, or in a copy of another, and leaves nothing behind.
+export async function withBrowser(use, profile) {
   const browser = new Browser();
   try {
+    if (profile) cpSync(profile, browser.profile, { recursive: true, filter: path => !path.includes("Singleton") });
     await browser.start();
     await use(browser);
   } finally {
@@ -100,6 +101,18 @@ class Browser {
       if (Date.now() > deadline) throw new Error(`${selector} never said "${words}"`);
       await sleep(20);
     }
+  }
+
+  // Waits until the page has done all that it had in hand with IndexedDB.
+  finishWithDisk() {
+    return this.run(async () => {
+      const result = request => new Promise(resolve => (request.onsuccess = () => resolve(request.result)));
+      for (const { name } of await indexedDB.databases()) {
+        const database = await result(indexedDB.open(name));
+        for (const store of database.objectStoreNames) await result(database.transaction(store).objectStore(store).count());
+        database.close();
+      }
+    });
   }
 
   // A picture of each match: how bright its pixels are, from 0 to 255.
