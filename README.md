@@ -23,6 +23,8 @@ The pattern book has a place for each of the 18 possible scores, and a star for 
 
 The browser keeps the book, and the last 1,000 designs that were on the workbench in any tab. A design is the tiles and the plan together, so a change to either counts as one. The page opens with the latest, and Undo goes back through the others. Both outlast a crash of the browser. A tab shows the latest design until you first use it, and then keeps to its own. If two tabs save within a few milliseconds of each other, one of the saves may be lost.
 
+What a crash took comes back a moment after the page opens. A link, or anything else that you do in that moment, goes on top of it, so Undo reaches all of your designs. A link's notice waits until then, and is left out if you've already changed its design. There are two limits. A design that another tab saves in that moment is taken for one that came back, so Undo gives it first. And Stet gives up on what the crash took if the browser's database hasn't opened after about 20 seconds.
+
 ## The rules that it keeps
 
 - Every block shown matches along all its inner edges and across its opposite sides.
@@ -35,6 +37,7 @@ The browser keeps the book, and the last 1,000 designs that were on the workbenc
 - A plan is said to repeat just when it's full and every joint matches, across its opposite sides too. After Fit my tiles, it repeats.
 - Only his finished search earns a score, and the plan never affects it.
 - One Undo brings back your tiles and plan as they were.
+- When the page says that Undo brings back your own design, it does, even after a crash.
 - Adding or removing other tiles never changes the tile in your hand.
 - A size that you choose is the first that he tries. He says that your tiles make a block of it, or make none, only when that's so.
 
@@ -166,6 +169,7 @@ Each of these holds for every set of tiles, and every plan. On the page, they re
 - That the plan is drawn with the right tiles, letters and crosses, that it's never framed or scored, and that it can be laid by mouse, touch and keys, with all 36 cells in sight on a phone.
 - That a size can be chosen by mouse, touch and keys, with one stop for Tab, and that the room comes into sight. That his report shows his answer and his advice, that the chosen block is drawn matching and with the right letters, and that the choice isn't saved or shared.
 - The words of the tag and of his report at every score, and that the tag's words fit inside it. That the sizes in his report have no space at which a line can break.
+- That after a crash, a link is saved, Undo goes back through your designs, and the page promises that only once it's so. test/crash.mjs kills a real browser, and also stalls its disk while it opens links, edits, undoes and calls him. The page knows that the recovery is over because Stet answers about a file only afterward. Stet's guides don't promise that order, so that script is what guards it.
 - That in high contrast, light or dark, no two of his five marks look alike, on the clipboard or in its key, and that the `?` marks and his chalk lines show. test/high_contrast.mjs compares their pixels, with Chromium's emulation of forced colors.
 - That each way of changing the tiles takes the stamp and the floor off the page, or shows "Undecided".
 - That a game with copies keeps in step with one without, size by size, and that the frame shows the right letters. The sets are drawn at random, and two more lie just either side of the end of his shift.
@@ -178,12 +182,12 @@ None of the rules above rests on a check at run time, and the inspector's search
 
 ## The code
 
-It's all in site/src, with tests and styles beside the files that they belong to.
+It's all in site/src, with tests and styles beside the files that they belong to. The scripts in test/ drive the built site in Chromium, for what a page test can't do.
 
 | Part | Files |
 |-|-|
 | Rules | tile, copies, shape, block, search, inspection, marks, plan, joints, fit, design, hand, game, recent, code, plan_code, hints, dry_run, book |
-| State | bench, visit, progress, commands, sharing |
+| State | bench, recovery, visit, progress, commands, sharing |
 | Views | app, workbench, tile_card, room, planner, plan_grid, report, remarks, pattern_book, help |
 | Drawings | tile_art, floor_art, portrait, props |
 

@@ -76,6 +76,21 @@ function stallDisk() {
   };
 }
 
+async function openWithSlowDisk(browser, query) {
+  await browser.send("Page.enable");
+  const stall = await browser.send("Page.addScriptToEvaluateOnNewDocument", { source: `(${stallDisk})()` });
+  await browser.open(query);
+  await browser.send("Page.removeScriptToEvaluateOnNewDocument", stall);
+}
+
+afterACrash("a reload before your work has come back keeps the link", async browser => {
+  await openWithSlowDisk(browser, `?tiles=${linked}`);
+  await browser.open(await browser.run(() => location.search));
+  await browser.waitFor(".toast", promise);
+  assert.deepEqual(await undoAll(browser), [linked, ...own]);
+  assert.equal(await browser.run(() => location.search), "");
+});
+
 // Whatever is done before the player's work comes back, nothing of either is lost.
 for (const { link, buttons = [], designs, notice, stamp, book = ["3"] } of [
   { designs: own },
@@ -85,16 +100,13 @@ for (const { link, buttons = [], designs, notice, stamp, book = ["3"] } of [
   { link: own[3], designs: [own[3], ...own], notice: promise },
   { link: linked, buttons: ["Remove A"], designs: ["RRrr", linked, ...own] },
   { link: linked, buttons: ["Undo"], designs: own },
-  { link: linked, buttons: ["Undo", "Redo"], designs: [linked, ...own], notice: promise },
+  { link: linked, buttons: ["Undo", "Redo"], designs: [linked, ...own] },
   { link: linked, buttons: ["Call the inspector"], designs: [linked, ...own], notice: promise, stamp: "Score 1", book: ["1", "3"] },
   { buttons: ["Remove A"], designs: ["GBgr-RGrb", own[3], ...own] },
   { buttons: ["2×2"], designs: [own[3], ...own], stamp: "Score 3" },
 ]) {
   afterACrash(`with a slow disk: ${[link ?? "no link", ...buttons].join(", ")}`, async browser => {
-    await browser.send("Page.enable");
-    const stall = await browser.send("Page.addScriptToEvaluateOnNewDocument", { source: `(${stallDisk})()` });
-    await browser.open(link ? `?tiles=${link}` : "");
-    await browser.send("Page.removeScriptToEvaluateOnNewDocument", stall);
+    await openWithSlowDisk(browser, link ? `?tiles=${link}` : "");
     for (const button of buttons) await browser.click(button);
     if (stamp) await browser.waitFor(".stamp", stamp);
     const isPromised = async () => (await browser.texts(".toast")).join().includes(promise);

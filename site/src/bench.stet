@@ -3,6 +3,7 @@ import storage
 import ./design { Change, Design, Tool }
 import ./game { Game }
 import ./recent { Recent }
+import ./recovery
 import ./shape { Shape }
 
 pub table Scene | label: Str {
@@ -16,25 +17,33 @@ const first_code = "BRbg-GBgr-RGrb"
 // Earlier versions of the page saved one design, here.
 live lone_code = storage.slot<Text>("design", first_code)
 
-// What a crash of the browser took comes back a moment after the page opens. So a tab follows
-// what's saved until it's first used, and after that two tabs can work on different designs.
+// A tab follows what's saved until it's first used, and after that two tabs can work on different
+// designs.
 live saved = storage.slot(
   "designs",
   Recent { codes: [@lone_code.value] },
   area: :unsent,
-  on.outside_change: if not @is_in_use { @game.catch_up_with(saved_game()) },
+  on.outside_change: hear_of_change(),
 )
 
 var is_in_use = false
 
-pub var game = saved_game()
+type EarlyMove = adopt(Design) | apply(Change) | undo | redo
+
+// Until the recovery from any crash is over, these are what the player has done, and any designs
+// that have come back since they began.
+var early_moves: List<EarlyMove>? = []
+var recovered: Recent? = none
+
+pub var game = game_from(@saved.value)
 pub var tool = Tool.brush(:blue)
 pub var scene = Scene.floor
 
 pub live design = @game.design
+pub live has_recovered = @early_moves is none
 
-fn saved_game() -> Game {
-  var earlier = @saved.value.designs()
+fn game_from(recent: Recent) -> Game {
+  var earlier = recent.designs()
   latest = earlier.pop() else first_design()
   Game(latest, earlier)
 }
@@ -50,31 +59,30 @@ pub fn pick_tile(index: Int?) { @game.pick(index) }
 pub fn show(chosen: Scene) { @scene = chosen }
 
 pub fn apply(change: Change) {
-  @is_in_use = true
-  if @game.apply(change) { save_design() }
+  keep_design()
+  note(:apply(change))
+  if @game.apply(change) { save([@design]) }
 }
 
 pub fn undo() {
-  if @game.undo() { save_design() }
+  if not @game.undo() { return }
+  note(:undo)
+  save([@design])
 }
 
 pub fn redo() {
-  if @game.redo() { save_design() }
+  if not @game.redo() { return }
+  note(:redo)
+  save([@design])
 }
 
 pub fn adopt(changed: Design) {
-  @is_in_use = true
-  if @game.adopt(changed) { save_design() }
-}
-
-fn save_design() {
-  @is_in_use = true
-  latest = @design
-  @saved.change(it => it.remember(latest))
+  note(:adopt(changed))
+  if @game.adopt(changed) { save([@design]) }
 }
 
 pub fn begin_search() {
-  @is_in_use = true
+  keep_design()
   @scene = :floor
   @game.begin_search()
 }
@@ -82,7 +90,7 @@ pub fn begin_search() {
 // Returns false if he's already searching.
 pub fn ask_for(shape: Shape) -> Bool {
   if not @game.ask_for(shape) { return false }
-  @is_in_use = true
+  keep_design()
   @scene = :floor
   true
 }
@@ -90,3 +98,49 @@ pub fn ask_for(shape: Shape) -> Bool {
 pub fn continue_search(step_count: Int) { @game.continue_search(step_count) }
 
 pub fn stop_search() { @game.stop_search() }
+
+fn save(designs: [Design]) {
+  @saved.change(it => {
+    for latest in designs { it.remember(latest) }
+  })
+}
+
+fn note(move: EarlyMove) {
+  @is_in_use = true
+  if edit @early_moves is some(moves) { moves.push(move) }
+}
+
+// The player is working on the design that's on show, whatever may come back from before a crash.
+fn keep_design() { note(:adopt(@design)) }
+
+fn hear_of_change() {
+  if not @is_in_use {
+    @game.catch_up_with(game_from(@saved.value))
+  } else if not @has_recovered {
+    @recovered = @saved.value
+  }
+}
+
+// The early moves are made again on top of what came back, as if it had been there all along.
+task recover {
+  await until recovery.is_over
+  @saved.read_again()
+  (some(moves), some(recent)) = (@early_moves.take(), @recovered) else return
+  var replayed = game_from(recent), visited = List<Design>()
+  for move in moves {
+    match move {
+      :adopt(adopted) => replayed.adopt(adopted)
+      :apply(change) => replayed.apply(change)
+      :undo => replayed.undo()
+      :redo => replayed.redo()
+    }
+
+    visited.push(replayed.design)
+  }
+
+  @game.catch_up_with(replayed)
+  save(visited)
+}
+
+// The player's latest design, if it came back after this tab was first used.
+pub fn recovered_design() -> Design? { @recovered.map(recent => game_from(recent).design) }

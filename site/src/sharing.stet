@@ -10,9 +10,14 @@ task open_link {
   (tiles_text, plan_text) = (router.query("tiles"), router.query("plan"))
   if tiles_text is none and plan_text is none { return }
   if tiles_text is some(text) and Design.from_parts(text, plan_text) is some(linked) {
-    welcome(linked)
+    replaced = bench.design
     bench.adopt(linked)
     if plan_text is not none { bench.show(:plan) }
+
+    // Until any crash has been made good, the link may not stay saved, and what Undo would bring
+    // back isn't known.
+    await until bench.has_recovered or bench.design != linked
+    if bench.design == linked { welcome(linked, bench.recovered_design() else replaced) }
   } else {
     unread = if plan_text is none { "tiles" } else { "tiles or plan" }
     toasts.show("That link's {unread} couldn't be read.", kind: :error)
@@ -22,10 +27,10 @@ task open_link {
   router.replace("./")
 }
 
-fn welcome(linked: Design) {
-  if linked == bench.design {
+fn welcome(linked: Design, own: Design) {
+  if linked == own {
     toasts.show("That link's tiles were already on your workbench.")
-  } else if linked.plan == bench.design.plan {
+  } else if linked.plan == own.plan {
     toasts.show("These tiles came with your link. Undo brings back your own.")
   } else {
     plan = if linked.plan.has_any_tile() { "this plan" } else { "an empty plan" }
