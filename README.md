@@ -154,7 +154,7 @@ Each of these holds for every set of tiles, and every plan. On the page, they re
 - Every laid cell names a tile that's on the workbench. Removing a tile empties just its cells, and the others keep their tiles. Painting, turning or adding a tile changes no cell's letter (design.stet).
 - Laying or emptying a cell changes no other, and resizing keeps the top left cells and adds empty ones. Neither changes a tile (plan.stet, design.stet).
 - Your hand is Empty, or has a tile that's on the workbench. Adding, copying or removing another tile leaves the same one in it. Removing the one that you hold, a link or a floor leaves the same letter, or the last (game.stet).
-- An Undo or Redo that adds or removes just one other tile leaves the same tile in your hand, or a copy of it, unless that step was a link or a floor, which keeps the letter (hand.stet, game.stet). Which copy it is, and what you get when it takes away the one that you hold, are only tested.
+- An Undo or Redo that adds or removes just one other tile leaves the same tile in your hand, or a copy of it, unless that step was a link or a floor, which keeps the letter (hand.stet, game.stet). Which copy it is, what you get when it takes away the one that you hold, and steps from before a reload, are only tested.
 - A design that's made from a floor has its tiles, and its block as the plan (design.stet). That the book's button opens it is only tested.
 
 **The book, and links**

@@ -117,6 +117,7 @@ pub fn Game.apply(edit self, change: Change) -> ignorable Bool {
   claim result == (@design != old @design)
   claim if result { @has_right_visit_after(old self) } else { identical(self, old self) }
   claim if result { @designs_when_undone_and_redone() == (old @design, @design) }
+  claim if result { not @is_adopted }
 
   // Only the removal of an earlier tile moves the hand, which goes with its own tile.
   claim if change is :remove(removed) and old @hand is some(held) and removed < held {
