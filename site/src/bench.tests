@@ -1,6 +1,6 @@
 import random
 import test_tabs { BrowserTab, css, open_blank_tab, open_tab }
-import ./page_helpers { bench_code, click_edge }
+import ./page_helpers { bench_code, cell, click_edge }
 
 with test_tabs
 
@@ -122,4 +122,30 @@ test "whatever two tabs do, a later visit can undo back to every design" {
   }
 
   expect reached == made
+}
+
+test "after a reload, Undo goes by when each design was last on the workbench" {
+  tab = open_tab("/")
+  for button in ["Add a tile", "Add a tile", "Undo"] { tab.click(button) }
+  tab.reload()
+  expect bench_code(tab) == "BRbg-GBgr-RGrb-bbbb"
+  tab.click("Undo")
+  expect bench_code(tab) == "BRbg-GBgr-RGrb-bbbb-bbbb"
+  tab.click("Undo")
+  expect bench_code(tab) == "BRbg-GBgr-RGrb"
+}
+
+test "a tab follows another until it's used, even by a move that changes nothing" {
+  (button, key, is_use) = each(
+    ("Gold", "ctrl+z", false),
+    ("Lay B", "ctrl+shift+z", false),
+    ("Empty", "enter", true),
+    ("Gold", "i", true),
+  )
+  (tab, other) = (open_tab("/"), open_tab("/"))
+  tab.click("My plan")
+  tab.click(button)
+  tab.press_in(cell(1, 1), key)
+  other.click("Remove A")
+  expect bench_code(tab) == if is_use { "BRbg-GBgr-RGrb" } else { "GBgr-RGrb" }
 }

@@ -1,7 +1,7 @@
 import test_tabs { BrowserTab, css, open_blank_tab, open_tab, role, wait }
 import ./drawing_helpers { expect_block, read_drawing, tile_at }
 import ./helpers { six_tiles }
-import ./page_helpers { call_and_wait, click_edge }
+import ./page_helpers { call_and_wait, click_edge, shown_plan }
 
 with test_tabs
 
@@ -249,6 +249,17 @@ test "changing a tile while he works takes the block and his answer away" {
   expect stamp(tab) == "Undecided No score" and answer(tab) == "" and tab.count(css(".asked")) == 0
 }
 
+test "a screen reader is told what's on the floor" {
+  tab = open_tab("/")
+  floor = css(".floor")
+  expect tab.name_of(floor) == "An unfinished floor"
+  tab.click(size("6×2"))
+  wait_for_answer(tab)
+  expect tab.name_of(floor) == "A 6\u{a0}×\u{a0}2 block, as you asked"
+  wait(10s)
+  expect tab.name_of(floor) == "A floor on which a 3\u{a0}×\u{a0}1 block repeats"
+}
+
 test "the chosen block and its tag fit the room, on a phone too" {
   set_time_limit(120s)
   tab = open_tab("/?tiles=RbrB")
@@ -281,6 +292,17 @@ test "the clipboard is one stop for Tab, and the arrows move round it" {
   expect tab.count(css(".clipboard :focus")) == 0
   tab.press("tab")
   expect tab.is_focused(size("1×2"))
+}
+
+test "the arrows do nothing with Ctrl, and neither change the plan nor call him" {
+  tab = open_tab("/?tiles=RbrB&plan=Axx-xxx")
+  tab.focus(size("1×1"))
+  for (key, name) in [("ctrl+right", "1×1"), ("up", "1×6"), ("left", "6×6")] {
+    tab.press(key)
+    expect tab.is_focused(size(name))
+  }
+
+  expect shown_plan(tab) == "Axx-xxx" and tab.is_visible("Call the inspector") and stamp(tab) == ""
 }
 
 // The first tiles, once 1 × 3 has been chosen with the room on My plan.

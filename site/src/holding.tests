@@ -68,6 +68,20 @@ test "the tile in hand stays there through a removal before a reload, or in anot
   expect in_hand(idle) == "B"
 }
 
+test "undoing a link keeps the letter in hand, but after a reload it looks like a removal" {
+  (is_reloaded, held) = each((false, "C"), (true, "B"))
+  tab = open_tab("/?tiles=GGgg-{floor_code}")
+  if is_reloaded { tab.reload() }
+  expect after(tab, ["My plan", "Lay C", "Undo"]) == held and bench_code(tab) == floor_code
+}
+
+test "a tile that Undo takes out of your hand isn't put back in it by Redo" {
+  tab = open_tab("/")
+  expect after(tab, ["My plan", "Add a tile", "Lay D", cell(1, 1), "Undo"]) == "D"
+  for button in ["Undo", "Redo", "Redo"] { expect after(tab, [button]) == "C" }
+  expect shown_plan(tab) == "Dxx-xxx-xxx"
+}
+
 type Move = pick | remove | add | duplicate | turn | book | undo | redo
 
 fn words_on(tab: BrowserTab) -> List<Text> {

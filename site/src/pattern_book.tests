@@ -72,6 +72,16 @@ test "new finds join those that an earlier version saved" {
   expect tab.texts(css("button.leaf strong")) == ["3", "4"]
 }
 
+test "an empty place shows the squarest grid that has its area" {
+  tab = open_tab("/")
+  for (width, height) in [(2, 2), (5, 1), (4, 3)] {
+    lines = "#goal-{width * height} .missing path"
+    expect tab.count(css("{lines}[d$=' V{height * 100}']")) == width + 1
+    expect tab.count(css("{lines}[d$=' H{width * 100}']")) == height + 1
+    expect tab.count(css(lines)) == width + height + 2
+  }
+}
+
 // The width and height of the block that each of `par_codes` makes.
 const par_sizes: List<(Int, Int)> = [
   (1, 1), (2, 1), (1, 3), (2, 2), (5, 1), (3, 2), (4, 2), (3, 3), (5, 2),

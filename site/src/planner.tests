@@ -1,4 +1,4 @@
-import test_tabs { BrowserTab, css, open_blank_tab, open_tab, wait }
+import test_tabs { BoundingBox, BrowserTab, css, open_blank_tab, open_tab, wait }
 import ./page_helpers {
   bench_code, call_and_wait, cell, click_edge, it_repeats, lay_plan, shown_plan, standing,
 }
@@ -101,6 +101,17 @@ test "a plan can be laid with only a keyboard" {
   expect tab.count(css(".cell[tabindex='0']")) == 1 and tab.attribute(cell(2, 3), "tabindex") == "0"
   tab.type("Height", "1")
   expect tab.attribute(cell(1, 3), "tabindex") == "0"
+}
+
+test "the arrows wrap round the plan, and do nothing with Ctrl" {
+  tab = open_tab("/?tiles=RbrB&plan=Axx-xxx")
+  tab.focus(cell(1, 1))
+  for (key, row, column) in [("ctrl+right", 1, 1), ("up", 2, 1), ("left", 2, 3)] {
+    tab.press(key)
+    expect tab.is_focused(cell(row, column))
+  }
+
+  expect shown_plan(tab) == "Axx-xxx"
 }
 
 test "the plan is saved with the tiles, even the size of an empty one" {
@@ -208,6 +219,18 @@ test "the largest plan and its controls fit the room in any window" {
     tab.resize(width, height)
     expect_all_in_room(tab)
   }
+}
+
+// The space that the plan takes up, and the width of one of its cells.
+fn measure_plan(plan: Str) -> (BoundingBox, F64) {
+  tab = open_tab("/?tiles=RbrB&plan={plan}", browser: plan)
+  (tab.bounding_box(css(".plan")), tab.bounding_box(cell(1, 1)).width.round())
+}
+
+test "every plan takes up the same space, and its cells shrink only beyond 3 × 3" {
+  (lone, square, row) = (measure_plan("A"), measure_plan("AAA-AAA-AAA"), measure_plan("AAAAAA"))
+  expect lone.0 == square.0 and square.0 == row.0
+  expect lone.1 == square.1 and row.1 < square.1
 }
 
 fn expect_all_in_room(tab: BrowserTab) {

@@ -16,6 +16,22 @@ test "a find is scored by its area, and all before it is crossed off" {
   expect tab.texts(css(".crossed")).join(" ") == "1×1 2×1 1×2 3×1 1×3 4×1 2×2 1×4 5×1 1×5 6×1"
 }
 
+test "his words go by the score" {
+  set_time_limit(120s)
+  (code, score, quip) = each(
+    ("RbrB", 1, "One tile, over and over. I've seen livelier graph paper."),
+    ("RRrB-gbGr", 2, "Stripes. I spotted them from the doorstep."),
+    ("rbbb-BBbR-grGB-BbRb", 6, "My tea didn't even get cold."),
+    ("RBBR-GrrR-brrB-Rbgb", 8, "Hm. I had to put on my other glasses."),
+    ("GgGB-Rbgg-RGgr-GRGG-gRrr", 18, "Devious. I shall be keeping an eye on you."),
+    ("gRrB-GRGB-gbgg-gGgr-RRgB-GbGr", 30, "Forty years in the trade, and never such a floor."),
+    ("rbGB-GbbB-bbgB-BbrG-RgRB-gbBB", 36, "That's the very end of my ruler. I am… outwitted."),
+  )
+  tab = open_tab("/?tiles={code}")
+  call_and_wait(tab)
+  expect tab.texts(css(".stamp")) == ["Score {score}"] and tab.texts(css(".quip")) == ["“{quip}”"]
+}
+
 test "tiles that make no block get no score" {
   tab = open_tab("/")
   tab.click("Remove C")

@@ -1,4 +1,4 @@
-import test_tabs { css, open_tab }
+import test_tabs { BrowserTab, css, open_tab, wait }
 import ./page_helpers { bench_code, call_and_wait, it_repeats, lay_plan, shown_plan, standing }
 
 with test_tabs
@@ -48,6 +48,29 @@ test "a link promises Undo just when that would bring back your own tiles" {
   is_promised = tab.has_text(css(".toast"), "Undo brings back your own.")
   tab.click("Undo")
   expect is_promised == (bench_code(tab) == "GBgr-RGrb")
+}
+
+// The words of each notice, without its button.
+fn notices(tab: BrowserTab) -> List<Text> {
+  tab.texts(css(".toast")).map(text => text.replace(" ×", ""))
+}
+
+test "a link's notice says what came with it, and the book's comes just for a new find" {
+  tab = open_tab("/?tiles=RbrB")
+  expect notices(tab) == ["These tiles came with your link. Undo brings back your own."]
+  tab.click("Call the inspector")
+  wait(1s)
+  expect notices(tab).has("New in your pattern book: 1, from 1 tile.")
+
+  tab.visit("/?tiles=RbrB&plan=Ax")
+  welcome = "These tiles and this plan came with your link. Undo brings back your own."
+  expect notices(tab) == [welcome]
+  tab.click("Call the inspector")
+  wait(1s)
+  expect tab.texts(css(".stamp")) == ["Score 1"] and notices(tab) == [welcome]
+
+  tab.visit("/?tiles=RbrB&plan=Ax")
+  expect notices(tab) == ["That link's tiles were already on your workbench."]
 }
 
 test "a link carries the plan just when it has a tile" {
