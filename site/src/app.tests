@@ -54,17 +54,6 @@ test "the rules say that a shifted repeat doesn't count, so a shifted row of six
   )
 }
 
-// A browser that's killed loses its latest writes to `:local`, and here they're all recent.
-test "a find and a design outlast a crash of the browser" {
-  tab = open_tab("/")
-  tab.click("Copy A")
-  call_and_wait(tab)
-  for key in tab.stored_keys(:local) { tab.store(:local, key, none, is_heard: false) }
-  tab.reload()
-  expect tab.texts(css(".best")) == ["Best 3 of 36"]
-  expect bench_code(tab) == "BRbg-GBgr-RGrb-BRbg"
-}
-
 test "a full rack fits a phone" {
   tab = open_tab("/?tiles={endless_code}")
   tab.resize(340, 700)

@@ -1,8 +1,8 @@
 // The state of the workbench: the game so far, the tool that's in hand, and what the room shows.
 import storage
 import ./design { Change, Design, Tool }
-import ./game { Game }
-import ./recent { Recent }
+import ./move { Move }
+import ./recent { Recent, first_code }
 import ./recovery
 import ./shape { Shape }
 
@@ -11,14 +11,9 @@ pub table Scene | label: Str {
   plan          | "My plan"
 }
 
-// These make stripes, which leaves the player plenty to improve on.
-const first_code = "BRbg-GBgr-RGrb"
-
 // Earlier versions of the page saved one design, here.
 live lone_code = storage.slot<Text>("design", first_code)
 
-// A tab follows what's saved until it's first used, and after that two tabs can work on different
-// designs.
 live saved = storage.slot(
   "designs",
   Recent { codes: [@lone_code.value] },
@@ -26,31 +21,11 @@ live saved = storage.slot(
   on.outside_change: hear_of_change(),
 )
 
-var is_in_use = false
-
-type EarlyMove = adopt(Design) | apply(Change) | undo | redo
-
-// Until the recovery from any crash is over, these are what the player has done, and any designs
-// that have come back since they began.
-var early_moves: List<EarlyMove>? = []
-var recovered: Recent? = none
-
-pub var game = game_from(@saved.value)
+pub var game = @saved.value.to_game()
 pub var tool = Tool.brush(:blue)
 pub var scene = Scene.floor
 
 pub live design = @game.design
-pub live has_recovered = @early_moves is none
-
-fn game_from(recent: Recent) -> Game {
-  var earlier = recent.designs()
-  latest = earlier.pop() else first_design()
-  Game(latest, earlier)
-}
-
-fn first_design() -> Design {
-  Design.from_code(first_code) else panic("the first design has a bad code")
-}
 
 pub fn pick_up(chosen: Tool) { @tool = chosen }
 
@@ -58,39 +33,22 @@ pub fn pick_tile(index: Int?) { @game.pick(index) }
 
 pub fn show(chosen: Scene) { @scene = chosen }
 
-pub fn apply(change: Change) {
-  keep_design()
-  note(:apply(change))
-  if @game.apply(change) { save([@design]) }
-}
+pub fn apply(change: Change) { make(:apply(change)) }
 
-pub fn undo() {
-  if not @game.undo() { return }
-  note(:undo)
-  save([@design])
-}
+pub fn adopt(whole: Design) { make(:adopt(whole)) }
 
-pub fn redo() {
-  if not @game.redo() { return }
-  note(:redo)
-  save([@design])
-}
+pub fn undo() { make(:undo) }
 
-pub fn adopt(changed: Design) {
-  note(:adopt(changed))
-  if @game.adopt(changed) { save([@design]) }
-}
+pub fn redo() { make(:redo) }
 
 pub fn begin_search() {
-  keep_design()
+  make(:call)
   @scene = :floor
-  @game.begin_search()
 }
 
 // Returns false if he's already searching.
 pub fn ask_for(shape: Shape) -> Bool {
-  if not @game.ask_for(shape) { return false }
-  keep_design()
+  if not make(:ask_for(shape)) { return false }
   @scene = :floor
   true
 }
@@ -99,48 +57,33 @@ pub fn continue_search(step_count: Int) { @game.continue_search(step_count) }
 
 pub fn stop_search() { @game.stop_search() }
 
+// Any action that changes the design, or sets him to work on it, is a `Move` and comes through
+// here. That's all that it needs to be saved, and to outlast a crash. Returns false if it's
+// refused.
+fn make(move: Move) -> ignorable Bool {
+  if not move.is_allowed_in(@game) { return false }
+  recovery.note(move, @design)
+  if move.make(edit @game) { save([@design]) }
+  true
+}
+
 fn save(designs: [Design]) {
   @saved.change(it => {
     for latest in designs { it.remember(latest) }
   })
 }
 
-fn note(move: EarlyMove) {
-  @is_in_use = true
-  if edit @early_moves is some(moves) { moves.push(move) }
-}
-
-// The player is working on the design that's on show, whatever may come back from before a crash.
-fn keep_design() { note(:adopt(@design)) }
-
+// A tab follows what's saved until it's first used, and after that two tabs can work on different
+// designs.
 fn hear_of_change() {
-  if not @is_in_use {
-    @game.catch_up_with(game_from(@saved.value))
-  } else if not @has_recovered {
-    @recovered = @saved.value
-  }
+  if recovery.is_tab_in_use { return recovery.hear_of(@saved.value) }
+  @game.catch_up_with(@saved.value.to_game())
 }
 
-// The early moves are made again on top of what came back, as if it had been there all along.
 task recover {
-  await until recovery.is_over
+  await recovery.wait_for_storage()
   @saved.read_again()
-  (some(moves), some(recent)) = (@early_moves.take(), @recovered) else return
-  var replayed = game_from(recent), visited = List<Design>()
-  for move in moves {
-    match move {
-      :adopt(adopted) => replayed.adopt(adopted)
-      :apply(change) => replayed.apply(change)
-      :undo => replayed.undo()
-      :redo => replayed.redo()
-    }
-
-    visited.push(replayed.design)
-  }
-
-  @game.catch_up_with(replayed)
-  save(visited)
+  replay = recovery.finish() else return
+  @game.catch_up_with(replay.game)
+  save(replay.visited)
 }
-
-// The player's latest design, if it came back after this tab was first used.
-pub fn recovered_design() -> Design? { @recovered.map(recent => game_from(recent).design) }

@@ -84,10 +84,10 @@ test "designs that come back late are shown, unless the tab is already in use" {
   expect bench_code(idle) == "GGgg"
 }
 
-type Move = paint | turn | link | book | undo | redo | reload
+type Action = paint | turn | link | book | undo | redo | reload
 
-fn make_move(tab: BrowserTab, move: Move) {
-  match move {
+fn perform(tab: BrowserTab, chosen: Action) {
+  match chosen {
     :paint => click_edge(tab, "A top")
     :turn => tab.click("Turn A")
     :link => tab.visit("/?tiles=BRbr")
@@ -108,7 +108,7 @@ test "whatever two tabs do, a later visit can undo back to every design" {
   made.add("GBgr-RGrb")
   for _ in 0..25 {
     tab = tabs[dice.below(tabs.size)]
-    make_move(tab, Move.all[dice.below(Move.all.size)])
+    perform(tab, Action.all[dice.below(Action.all.size)])
     made.add(bench_code(tab))
   }
 

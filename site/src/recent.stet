@@ -2,8 +2,12 @@
 // or another tab can't put its tiles over the only copy of the player's own.
 import json { Json }
 import ./design { Design }
+import ./game { Game }
 
 const most_remembered = 1000
+
+// A new player's tiles make stripes, which leaves them plenty to improve on.
+pub const first_code = "BRbg-GBgr-RGrb"
 
 // The latest comes last.
 pub data Recent { codes: List<Text> = [] }
@@ -25,3 +29,14 @@ pub fn Recent.remember(edit self, design: Design) {
 
 // A code that was damaged in storage is passed over.
 pub fn Recent.designs(self) -> List<Design> { @codes.filter_map(code => Design.from_code(code)) }
+
+// A game that has the latest design, and whose Undo goes back through the others.
+pub fn Recent.to_game(self) -> Game {
+  var earlier = @designs()
+  latest = earlier.pop() else first_design()
+  Game(latest, earlier)
+}
+
+fn first_design() -> Design {
+  Design.from_code(first_code) else panic("the first design has a bad code")
+}

@@ -5,6 +5,7 @@ import router
 import widgets/toasts
 import ./bench
 import ./design { Design }
+import ./recovery
 
 task open_link {
   (tiles_text, plan_text) = (router.query("tiles"), router.query("plan"))
@@ -14,10 +15,10 @@ task open_link {
     bench.adopt(linked)
     if plan_text is not none { bench.show(:plan) }
 
-    // Until any crash has been made good, the link may not stay saved, and what Undo would bring
-    // back isn't known.
-    await until bench.has_recovered or bench.design != linked
-    if bench.design == linked { welcome(linked, bench.recovered_design() else replaced) }
+    // The notice promises an Undo, and the address keeps the link until it's safely saved. A player
+    // who has already changed its design needs neither.
+    await until recovery.is_over or bench.design != linked
+    if bench.design == linked { welcome(linked, recovery.latest_design else replaced) }
   } else {
     unread = if plan_text is none { "tiles" } else { "tiles or plan" }
     toasts.show("That link's {unread} couldn't be read.", kind: :error)
