@@ -1,4 +1,4 @@
-// The state of the workbench: the game so far, the tool that's in hand, and what the room shows.
+// The state of the workbench: the game so far, the tool that's selected, and what the room shows.
 import storage
 import ./design { Change, Design, Tool }
 import ./move { Move }
@@ -25,13 +25,15 @@ pub var game = @saved.value.to_game()
 pub var tool = Tool.brush(:blue)
 pub var scene = Scene.floor
 
-pub live design = @game.design
+pub live design = @game.design()
 
-pub fn pick_up(chosen: Tool) { @tool = chosen }
+// The tool is what a click on an edge uses.
+pub fn select_tool(selected: Tool) { @tool = selected }
 
-pub fn pick_tile(index: Int?) { @game.pick(index) }
+// The tile in hand is what a click on a cell of the plan lays.
+pub fn hold_tile(index: Int?) { @game.hold(index) }
 
-pub fn show(chosen: Scene) { @scene = chosen }
+pub fn show(selected: Scene) { @scene = selected }
 
 pub fn apply(change: Change) { make(:apply(change)) }
 

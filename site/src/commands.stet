@@ -5,13 +5,13 @@ import ./design { Tool }
 import ./shape { Shape }
 import ./visit
 
-pub type Action = pick_up(Tool) | call_or_stop | undo | redo
+pub type Action = select_tool(Tool) | call_or_stop | undo | redo
 
 pub live list: List<Command<Action>> = [
-  Command { id: Action.pick_up(:brush(:blue)), label: "Blue brush", keys: "b" },
-  Command { id: Action.pick_up(:brush(:red)), label: "Red brush", keys: "r" },
-  Command { id: Action.pick_up(:brush(:gold)), label: "Gold brush", keys: "g" },
-  Command { id: Action.pick_up(:flip), label: "Flip tool", keys: "f" },
+  Command { id: Action.select_tool(:brush(:blue)), label: "Blue brush", keys: "b" },
+  Command { id: Action.select_tool(:brush(:red)), label: "Red brush", keys: "r" },
+  Command { id: Action.select_tool(:brush(:gold)), label: "Gold brush", keys: "g" },
+  Command { id: Action.select_tool(:flip), label: "Flip tool", keys: "f" },
   Command { id: Action.call_or_stop, label: "Call or stop the inspector", keys: "i" },
   Command { id: Action.undo, label: "Undo", keys: "mod+z" },
   Command { id: Action.redo, label: "Redo", keys: "mod+shift+z" },
@@ -19,7 +19,7 @@ pub live list: List<Command<Action>> = [
 
 pub fn run(chosen: Action, key: KeyEvent) {
   match chosen {
-    :pick_up(tool) => bench.pick_up(tool)
+    :select_tool(tool) => bench.select_tool(tool)
     // Each repeat of a held key would take back what the one before it did.
     :call_or_stop => if not key.repeat { call_or_stop() }
     :undo => bench.undo()

@@ -103,7 +103,7 @@ test "a game agrees with a plain list of designs" (steps: List<Step>) {
       asked = none
     }
 
-    expect game.design.to_code() == samples[at].code and shown(game) == expected
+    expect game.design().to_code() == samples[at].code and shown(game) == expected
     answered = if is_answered { asked } else { none }
     expect answer_shown(game) == answered.map(shape => (shape, has_block(samples[at], shape)))
   }
@@ -134,7 +134,7 @@ fn expect_same_visit(plain: [Text], crowded: [Text]) -> Text {
   }
 
   if (game.verdict(), expected.verdict()) is (some(:smallest(found)), some(:smallest(wanted))) {
-    expect found.block.tiles == game.design.tiles and found.block.shape == wanted.block.shape
+    expect found.block.tiles == game.design().tiles and found.block.shape == wanted.block.shape
     expect found.block.cells == wanted.block.cells.filter_map(index => crowded.find(plain[index]))
   }
 

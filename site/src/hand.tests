@@ -5,7 +5,9 @@ fn rack(letters: Str) -> List<Tile> {
   tiles_of(letters.bytes.map(letter => "{Char(letter)}bbb").join("-"))
 }
 
-fn followed(held: Int, before: Str, after: Str) -> Int { follow(held, rack(before), rack(after)) }
+fn followed(held: Int, before: Str, after: Str) -> Int {
+  follow(held, rack(before), rack(after), :unknown)
+}
 
 test "the hand is on the very same copy wherever that can be told" {
   expect followed(1, "BRR", "RR") == 0 and followed(0, "RR", "BRR") == 1
@@ -20,4 +22,10 @@ test "a copy that comes or goes beside the tile in hand leaves one of them in ha
 test "the hand keeps its letter, or the last, if its tile has gone or more than one has changed" {
   expect followed(1, "BRG", "BG") == 1 and followed(2, "BRG", "BR") == 1
   expect followed(1, "BRG", "RB") == 1 and followed(2, "BRG", "G") == 0
+}
+
+test "a removal that's known leaves the very same copy in hand, and an adoption the same letter" {
+  (before, after) = (rack("RRRB"), rack("RRB"))
+  expect [0, 1, 2].map(removed => follow(1, before, after, :change(:remove(removed)))) == [0, 1, 1]
+  expect [2, 3].map(held => follow(held, rack("GBRR"), rack("BRR"), :adoption)) == [2, 2]
 }

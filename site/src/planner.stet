@@ -66,7 +66,7 @@ view Palette() {
       <button
         aria-label="Lay {tile_name(index)}"
         aria-pressed={@in_hand == index}
-        on.click={bench.pick_tile(index)}
+        on.click={bench.hold_tile(index)}
       >
         <svg class="swatch" viewBox="-68 -68 136 136" aria-hidden="true">
           <TileFace tile={tile}/>
@@ -74,7 +74,7 @@ view Palette() {
         </svg>
       </button>
     }
-    <button aria-pressed={@in_hand is none} on.click={bench.pick_tile(none)}>
+    <button aria-pressed={@in_hand is none} on.click={bench.hold_tile(none)}>
       <Icon name={icons.eraser}/>"Empty"
     </button>
   </div>

@@ -59,7 +59,7 @@ pub fn finish() -> Replay? {
   }
 
   game = came_back.map(designs => designs.to_game())
-  @stage = :recovered_in_use(game?.design)
+  @stage = :recovered_in_use(game?.design())
   replay(moves, try game)
 }
 
@@ -72,7 +72,7 @@ fn replay(moves: [EarlyMove], take came_back: Game) -> Replay {
     }
 
     early.move.make(edit game)
-    visited.push(game.design)
+    visited.push(game.design())
   }
 
   Replay { game, visited }

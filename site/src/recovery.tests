@@ -20,13 +20,13 @@ test "a find and a design outlast a crash of the browser" with test_tabs {
 fn replayed(moves: [Move]) -> (Text, Text) {
   var page = Game(design_of("bbbb"), []), early_moves = List<EarlyMove>()
   for move in moves {
-    early_moves.push(EarlyMove { move, shown: page.design })
+    early_moves.push(EarlyMove { move, shown: page.design() })
     move.make(edit page)
   }
 
   Replay { game, visited } = replay(early_moves, Recent { codes: ["GGgg", "RRrr"] }.to_game())
-  var undone = copy game, codes: List<Text> = [game.design.to_code()], saved = Recent {}
-  while undone.undo() { codes.push(undone.design.to_code()) }
+  var undone = copy game, codes: List<Text> = [game.design().to_code()], saved = Recent {}
+  while undone.undo() { codes.push(undone.design().to_code()) }
   for design in visited { saved.remember(design) }
   (codes.join(" "), saved.codes.join(" "))
 }

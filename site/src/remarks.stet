@@ -48,11 +48,11 @@ pub fn words_for(answer: Answer) -> Text {
 pub proof fn his_answer_is_true(game: Game, answer: Answer, shape: Shape) {
   require game.answer() == answer
   claim if words_for(answer) == "Your tiles make a block of {shape.label()}." {
-    not is_ruled_out(game.design.tiles, shape)
+    not is_ruled_out(game.design().tiles, shape)
   }
 
   claim if words_for(answer) == "Your tiles make no block of {shape.label()}." {
-    is_ruled_out(game.design.tiles, shape)
+    is_ruled_out(game.design().tiles, shape)
   }
 }
 

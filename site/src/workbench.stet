@@ -87,7 +87,7 @@ view Tools() {
 }
 
 view ToolButton(tool: Tool, children: view()) {
-  <button aria-pressed={bench.tool == tool} on.click={bench.pick_up(tool)}>children()</button>
+  <button aria-pressed={bench.tool == tool} on.click={bench.select_tool(tool)}>children()</button>
 }
 
 // A tab in its notch.
