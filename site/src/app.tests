@@ -1,6 +1,6 @@
 import test_tabs { BrowserTab, css, open_tab, role, wait }
 import ./helpers { endless_code, six_tiles }
-import ./page_helpers { bench_code, call_and_wait, click_edge }
+import ./page_helpers { bench_code, call_and_wait, click_edge, size, stamp, tag }
 
 with test_tabs
 
@@ -18,7 +18,7 @@ test "the keys pick tools, undo, redo and call the inspector" {
   tab.press("ctrl+shift+z")
   tab.press("i")
   wait(5s)
-  expect tab.texts(css(".stamp")) == ["Score 1"]
+  expect stamp(tab) == "Score 1"
 }
 
 test "following the hint about stripes triples the first score" {
@@ -33,20 +33,20 @@ test "following the hint about stripes triples the first score" {
   }
 
   call_and_wait(tab)
-  expect tab.texts(css(".stamp")) == ["Score 9"]
+  expect stamp(tab) == "Score 9"
 }
 
 test "following the hint about two rhythms scores 12" {
   tab = open_tab("/?tiles=BRrb-BBrr-RrbB-RgbR-RbbG")
   call_and_wait(tab)
-  expect tab.texts(css(".tag")) == ["His smallest: 6 × 2"]
+  expect tag(tab) == "His smallest: 6 × 2"
 }
 
 test "the rules say that a shifted repeat doesn't count, so a shifted row of six scores 36" {
   tab = open_tab("/?tiles=bBRR-RBbB-rrrb-BRBB-bbBb-Bbbr")
   call_and_wait(tab)
-  expect tab.texts(css(".tag")) == ["His smallest: 6 × 6"]
-  expect tab.texts(css(".stamp")) == ["Score 36"] and tab.count(css("#goal-36 .star")) == 1
+  expect tag(tab) == "His smallest: 6 × 6"
+  expect stamp(tab) == "Score 36" and tab.count(css("#goal-36 .star")) == 1
   tab.click("Rules and hints")
   expect tab.has_text(
     role(:dialog),
@@ -140,12 +140,12 @@ test "the rules explain plans" {
 }
 
 // Holds a key through three repeats. The stamp is the same after each, and is none while he works.
-fn hold(tab: BrowserTab, key: Str, stamps: [Text]) {
+fn hold(tab: BrowserTab, key: Str, expected: Str) {
   tab.key_down(key)
   for _ in 0..3 {
     tab.key_repeat(key)
-    expect tab.texts(css(".stamp")) == stamps
-    expect tab.is_visible("Stop the search") == stamps.is_empty()
+    expect stamp(tab) == expected
+    expect tab.is_visible("Stop the search") == expected.is_empty()
   }
 
   tab.key_up(key)
@@ -154,11 +154,11 @@ fn hold(tab: BrowserTab, key: Str, stamps: [Text]) {
 test "a held I calls him once or stops him once, and a held Undo or Redo repeats" {
   set_time_limit(120s)
   tab = open_tab("/?tiles={six_tiles}")
-  hold(tab, "i", [])
+  hold(tab, "i", "")
   wait(30s)
-  expect tab.texts(css(".stamp")) == ["Score 36"]
+  expect stamp(tab) == "Score 36"
   tab.press("i")
-  hold(tab, "i", ["Undecided No score"])
+  hold(tab, "i", "Undecided No score")
 
   for _ in 0..3 { tab.click("Turn A") }
   turned = bench_code(tab)
@@ -178,8 +178,8 @@ test "whichever key calls him, and wherever the focus is, holding it calls him j
     ("Turn A", "i"),
     (css(".call"), "i"),
     (css(".call"), "enter"),
-    (css("#size-2-2"), "i"),
-    (css("#size-2-2"), "enter"),
+    (size("2×2"), "i"),
+    (size("2×2"), "enter"),
   )
   tab = open_tab("/")
   tab.focus(target)
@@ -187,8 +187,8 @@ test "whichever key calls him, and wherever the focus is, holding it calls him j
   var stamps = List<Text>()
   for _ in 0..20 {
     tab.key_repeat(key)
-    stamp = tab.texts(css(".stamp")).join("")
-    if stamps.last() != stamp { stamps.push(stamp) }
+    latest = stamp(tab)
+    if stamps.last() != latest { stamps.push(latest) }
     wait(100ms)
   }
 
@@ -198,5 +198,5 @@ test "whichever key calls him, and wherever the focus is, holding it calls him j
 test "whichever key stops him, holding it doesn't call him again" {
   tab = open_tab("/")
   tab.press_in(css(".call"), "space")
-  hold(tab, each("i", "enter"), ["Undecided No score"])
+  hold(tab, each("i", "enter"), "Undecided No score")
 }

@@ -1,18 +1,11 @@
 import test_tabs { BrowserTab, css, open_blank_tab, open_tab, role, wait }
-import ./drawing_helpers { expect_block, read_drawing, tile_at }
-import ./helpers { six_tiles }
-import ./page_helpers { call_and_wait, click_edge, shown_plan }
+import ./drawing_helpers { expect_block, read_drawing, read_letters }
+import ./helpers { overtime_code, six_tiles, words_of }
+import ./page_helpers {
+  answer, call_and_wait, click_edge, marked, shown_plan, size, stamp, tag, tally,
+}
 
 with test_tabs
-
-// `name` is a size as it's written on the clipboard, such as "2×2".
-fn size(name: Str) -> Text { css(".clipboard button", text: name) }
-
-fn marked(tab: BrowserTab, mark: Str) -> Text { tab.texts(css(".clipboard .{mark}")).join(" ") }
-
-fn answer(tab: BrowserTab) -> Text { tab.texts(css(".answer")).join("") }
-
-fn stamp(tab: BrowserTab) -> Text { tab.texts(css(".stamp")).join("") }
 
 fn wait_for_answer(tab: BrowserTab) {
   while answer(tab) == "" {
@@ -26,7 +19,7 @@ test "a size with no block is tried first, crossed off, and forgotten at the nex
   tab.click(size("2×2"))
   while answer(tab) == "" {
     expect tab.texts(css(".detail")) == ["He's trying 2 × 2 first, as you asked."]
-    expect tab.texts(css(".tag")) == ["Trying 2 × 2"]
+    expect tag(tab) == "Trying 2 × 2"
     expect marked(tab, "open") == "2×2" and marked(tab, "crossed") == ""
     wait(10ms)
   }
@@ -130,7 +123,7 @@ test "he advises a plain call if he settled your size, and had too little left f
 
 test "he blames your tiles if he'd have come to your size anyway, and neither if you stop him" {
   set_time_limit(120s)
-  tab = open_tab("/?tiles=gbBB-RgRB-bbgB-gbgB-rbGB-BbrG-GbbB")
+  tab = open_tab("/?tiles={overtime_code}")
   for start in [size("2×2"), css(".call")] {
     tab.click(start)
     wait(30s)
@@ -177,15 +170,12 @@ test "one size's tooltip doesn't keep the mouse from the size that it covers" {
 // The room has a block of that size and no other tile, and each letter lies on its own tile.
 fn expect_asked_block(tab: BrowserTab, code: Str, width: Int, height: Int) {
   expect answer(tab) == "Your tiles make a block of {width} × {height}."
-  expect tab.texts(css(".tag")) == ["As you asked: {width} × {height}"]
+  expect tag(tab) == "As you asked: {width} × {height}"
   expect marked(tab, "made") == "{width}×{height}" and marked(tab, "circled") == ""
   drawing = read_drawing(tab, ".floor", (0, 0), (width, height))
   expect_block(drawing, width, height)
-  letters = tab.texts(css(".floor .letter"))
-  expect letters.size == width * height
-  for cell, letter in letters {
-    expect tile_at(drawing, cell % width, cell / width) == code.split('-').list()[letter[0] - 'A']
-  }
+  expect tab.count(css(".floor .letter")) == width * height
+  expect not read_letters(tab, ".floor", drawing, words_of(code), (width, height)).has('x')
 }
 
 test "a block of the chosen size is in the room at once, and goes in the book as his smallest" {
@@ -197,12 +187,12 @@ test "a block of the chosen size is in the room at once, and goes in the book as
   expect marked(tab, "crossed") == ""
   while tab.is_visible("Stop the search") {
     expect_asked_block(tab, code, 3, 3)
-    expect stamp(tab) == "" and tab.texts(css(".tally")) == ["0 of 18 floors, 0 stars"]
+    expect stamp(tab) == "" and tally(tab) == "0 of 18 floors, 0 stars"
     wait(250ms)
   }
 
   expect stamp(tab) == "Score 9" and answer(tab) == "Your tiles make a block of 3 × 3."
-  expect tab.texts(css(".tag")) == ["His smallest: 3 × 3"] and marked(tab, "circled") == "3×3"
+  expect tag(tab) == "His smallest: 3 × 3" and marked(tab, "circled") == "3×3"
   expect tab.count(css(".crossed")) == 16 and tab.count(css("#goal-9 .star")) == 1
   tab.reload()
   expect tab.count(css("#goal-9 .star")) == 1
@@ -217,7 +207,7 @@ test "a larger block stays long enough to be seen, and then only the smallest sc
   wait(1900ms)
   expect_asked_block(tab, code, 6, 5)
   wait(1s)
-  expect stamp(tab) == "Score 1" and tab.texts(css(".tag")) == ["His smallest: 1 × 1"]
+  expect stamp(tab) == "Score 1" and tag(tab) == "His smallest: 1 × 1"
   expect answer(tab) == "Your tiles make a block of 6 × 5."
   expect marked(tab, "made") == "6×5" and marked(tab, "circled") == "1×1"
   expect tab.texts(css(".best")) == ["Best 1 of 36"]
@@ -235,7 +225,7 @@ test "if he's stopped, a block of the chosen size stays in the room, with no sco
   expect stamp(tab) == "Undecided No score" and tab.count(css(".best, .caption")) == 0
   expect tab.has_text(css(".detail"), "with {tab.count(css(".crossed"))} of the 36 sizes ruled out")
   tab.click("Call the inspector")
-  expect answer(tab) == "" and tab.texts(css(".tag")) == ["Trying 1 × 1"]
+  expect answer(tab) == "" and tag(tab) == "Trying 1 × 1"
   wait(150ms)
   expect marked(tab, "crossed") == "1×1"
 }
@@ -268,9 +258,9 @@ test "the chosen block and its tag fit the room, on a phone too" {
   for (width, height) in [(340, 700), (1280, 800), (1920, 500)] {
     tab.resize(width, height)
     (floor, frame) = (tab.bounding_box(css(".floor")), tab.bounding_box(css(".asked .frame")))
-    (tag, words) = (tab.bounding_box(css(".tag rect")), tab.bounding_box(css(".tag text")))
-    expect floor.y <= tag.y and frame.y + frame.height <= floor.y + floor.height
-    expect floor.x <= frame.x and words.width + tag.height <= tag.width
+    (outline, words) = (tab.bounding_box(css(".tag rect")), tab.bounding_box(css(".tag text")))
+    expect floor.y <= outline.y and frame.y + frame.height <= floor.y + floor.height
+    expect floor.x <= frame.x and words.width + outline.height <= outline.width
   }
 }
 
@@ -310,7 +300,7 @@ fn expect_visit_from_the_plan(tab: BrowserTab) {
   wait(10s)
   expect tab.attribute(role(:tab, "The floor"), "aria-selected") == "true"
   expect answer(tab) == "Your tiles make no block of 1 × 3." and stamp(tab) == "Score 3"
-  expect tab.texts(css(".tag")) == ["His smallest: 3 × 1"] and tab.is_disabled("Undo")
+  expect tag(tab) == "His smallest: 3 × 1" and tab.is_disabled("Undo")
 }
 
 test "a size can be chosen by keys alone, and is neither shared nor a step for Undo" {

@@ -1,15 +1,11 @@
 import test_tabs { BrowserTab, css, open_tab }
-import ./page_helpers { bench_code, call_and_wait }
+import ./helpers { overtime_code }
+import ./page_helpers { bench_code, call_and_wait, expect_find, stamp, tally }
 
 with test_tabs
 
 // The letters in the frame, in reading order.
 fn block_letters(tab: BrowserTab) -> Text { tab.texts(css(".finished .letter")).join("") }
-
-fn expect_find(tab: BrowserTab, width: Int, height: Int) {
-  expect tab.texts(css(".stamp")) == ["Score {width * height}"]
-  expect tab.texts(css(".circled")) == ["{width}×{height}"]
-}
 
 test "a copy doesn't cost a 36, though it counts against par" {
   set_time_limit(120s)
@@ -55,14 +51,14 @@ test "copies don't keep him from ruling out every size" {
   set_time_limit(120s)
   tab = open_tab("/?tiles=gRbB-BbBB-BbBB-bbGB-BbBB-RbbB-bbGB-gbbR")
   call_and_wait(tab)
-  expect tab.texts(css(".stamp")) == ["No block No score"] and tab.count(css(".crossed")) == 36
+  expect stamp(tab) == "No block No score" and tab.count(css(".crossed")) == 36
 }
 
 test "a copy that has been turned is a tile of its own" {
   tab = open_tab("/?tiles=BbBb")
   tab.click("Copy A")
   call_and_wait(tab)
-  expect tab.texts(css(".stamp")) == ["No block No score"]
+  expect stamp(tab) == "No block No score"
   tab.click("Turn B")
   call_and_wait(tab)
   expect_find(tab, 2, 2)
@@ -71,13 +67,13 @@ test "a copy that has been turned is a tile of its own" {
 
 test "a set that outlasts his shift gets just as far with a copy" {
   set_time_limit(120s)
-  tab = open_tab("/?tiles=gbBB-RgRB-bbgB-gbgB-rbGB-BbrG-GbbB")
+  tab = open_tab("/?tiles={overtime_code}")
   if each(false, true) { tab.click("Copy A") }
   call_and_wait(tab)
-  expect tab.texts(css(".stamp")) == ["Undecided No score"] and tab.count(css(".crossed")) == 30
+  expect stamp(tab) == "Undecided No score" and tab.count(css(".crossed")) == 30
   expect tab.has_text(
     css(".detail"),
     "His shift ended after 3,000,000 steps, with 30 of the 36 sizes ruled out.",
   )
-  expect tab.texts(css(".tally")) == ["0 of 18 floors, 0 stars"]
+  expect tally(tab) == "0 of 18 floors, 0 stars"
 }

@@ -1,5 +1,7 @@
+import ./helpers { design_of }
+
 fn after(text: Str, change: Change) -> Text {
-  var design = Design.from_code(text) else panic("the test has a bad code")
+  var design = design_of(text)
   design.apply(change)
   design.to_code()
 }

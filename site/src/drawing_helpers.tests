@@ -51,6 +51,32 @@ pub fn tile_at(drawing: Drawing, x: Int, y: Int) -> Text {
   drawing.get((x, y)) else panic("no tile is drawn at {x}, {y}")
 }
 
+// Reads the letters in a rectangle at the origin, as a plan's code. Each has to lie on the tile
+// that it names among `tiles`, and a place with no letter has to have no tile.
+pub fn read_letters(
+  tab: BrowserTab,
+  picture: Str,
+  drawing: Drawing,
+  tiles: [Text],
+  size: (Int, Int),
+) -> Text {
+  var rows: List<Text> = List.filled(size.1, "")
+  for y in 0..size.1 {
+    for x in 0..size.0 {
+      place = css("{picture} [transform^='translate({x * 100 + 50} {y * 100 + 50})']")
+      if tab.texts(place) is [letter] {
+        expect tile_at(drawing, x, y) == tiles[letter[0] - 'A']
+        rows[y].add(letter)
+      } else {
+        expect not drawing.has((x, y))
+        rows[y].add("x")
+      }
+    }
+  }
+
+  rows.join("-")
+}
+
 // Wherever two tiles touch, a tab sits in a notch of its color.
 pub fn expect_no_clash(drawing: Drawing) {
   for (x, y), tile in drawing {

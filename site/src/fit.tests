@@ -25,7 +25,8 @@ test "a plan that isn't full can't be fitted" { expect after_fit("bbbb/Ax") == "
 // A tile's letter, and which of its edges, going clockwise from 0 at the top.
 type TileEdge = (u8, Int)
 
-// The ticket's words, on a link's letters: it lists the ties, and follows them from each new edge.
+// A slow model, which works on a link's letters. It lists the ties, and follows them from each new
+// edge.
 fn model_fit(sketch: Sketch) -> Sketch {
   var words = sketch.words.map(word => word.bytes.list())
   for (near, far, dx, dy) in [(1, 3, 1, 0), (2, 0, 0, 1)] {

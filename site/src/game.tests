@@ -1,4 +1,4 @@
-import ./helpers { par_codes }
+import ./helpers { design_of, just_in_time_code, par_codes, too_late_code, words_of }
 import ./inspection { steps_in_a_shift }
 import ./marks { Mark, mark_for }
 import ./shape { largest, smallest_first }
@@ -15,10 +15,6 @@ table Sample | code: Str                | stamp: Str | period: (Int, Int) {
 }
 
 type Step = adopt(Sample) | undo | redo | call | ask(Shape) | stop | settle_one | finish
-
-fn design_of(sample: Sample) -> Design {
-  Design.from_code(sample.code) else panic("the test has a bad code")
-}
 
 fn shown(game: Game) -> Text {
   match game.verdict() {
@@ -42,14 +38,14 @@ fn has_block(sample: Sample, shape: Shape) -> Bool {
 }
 
 test "a game agrees with a plain list of designs" (steps: List<Step>) {
-  var game = Game(design_of(:stripes), [])
+  var game = Game(design_of(Sample.stripes.code), [])
   var samples: List<Sample> = [:stripes], at = 0, expected = "nothing"
   var asked: Shape? = none, is_answered = false
   for step in steps {
     (was_code, was_searching) = (samples[at].code, expected == "searching")
     match step {
       :adopt(sample) => {
-        game.adopt(design_of(sample))
+        game.adopt(design_of(sample.code))
         if sample != samples[at] {
           at += 1
           samples.truncate(at)
@@ -109,10 +105,8 @@ test "a game agrees with a plain list of designs" (steps: List<Step>) {
   }
 }
 
-fn words_of(code: Str) -> List<Text> { code.split('-').list().map(word => "{word}") }
-
 fn begin(words: [Text]) -> Game {
-  var game = Game(Design.from_code(words.join("-")) else panic("the test has a bad code"), [])
+  var game = Game(design_of(words.join("-")), [])
   game.begin_search()
   game
 }
@@ -159,18 +153,12 @@ test "copies of any tiles, in any places, change nothing" (set: u8, copies: [(u8
 
 test "a copy tips no set over the end of his shift, either way" {
   set_time_limit(120s)
-
-  // These are the same tiles. He needs 2,999,986 steps for the first order, and 3,001,736 for the
-  // second.
-  (code, stamp) = each(
-    ("GbGB-bbRB-RbBg-GbrB-bbrB-gGBB-RbGB", "25"),
-    ("GbGB-bbRB-gGBB-RbBg-bbrB-GbrB-RbGB", "undecided"),
-  )
+  (code, stamp) = each((just_in_time_code, "25"), (too_late_code, "undecided"))
   expect expect_same_visit(words_of(code), words_of("GbGB-{code}")) == stamp
 }
 
 fn ask(code: Str, shape: Shape) -> Game {
-  var game = Game(Design.from_code(code) else panic("the test has a bad code"), [])
+  var game = Game(design_of(code), [])
   game.ask_for(shape)
   game
 }

@@ -1,3 +1,4 @@
+// Sets of tiles that several files test with, and ways to make more.
 import random
 import ./code
 import ./design { Design }
@@ -5,8 +6,23 @@ import ./tile { Tile }
 
 pub fn tiles_of(text: Str) -> List<Tile> { code.read(text) else panic("the test has a bad code") }
 
-// A full rack, with no copies, that fits together in too many ways for one shift.
-pub const endless_code = "gbBB-RgRB-bbgB-gbgB-rbGB-BbrG-GbbB-bbbb"
+pub fn design_of(text: Str) -> Design {
+  Design.from_code(text) else panic("the test has a bad code")
+}
+
+// The code of each tile in a set.
+pub fn words_of(code: Str) -> List<Text> { code.split('-').list().map(word => "{word}") }
+
+// These fit together in too many ways for one shift, which ends with 30 sizes ruled out.
+pub const overtime_code = "gbBB-RgRB-bbgB-gbgB-rbGB-BbrG-GbbB"
+
+// A full rack, with no copies, that outlasts his shift too.
+pub const endless_code = "{overtime_code}-bbbb"
+
+// These are the same tiles, which make a 5 × 5. He needs 2,999,986 steps for the first order, and
+// 3,001,736 for the second.
+pub const just_in_time_code = "GbGB-bbRB-RbBg-GbrB-bbrB-gGBB-RbGB"
+pub const too_late_code = "GbGB-bbRB-gGBB-RbBg-bbrB-GbrB-RbGB"
 
 // They score 36, and take him a few seconds.
 pub const six_tiles = "GBBG-bRRb-rGGr-gbbg-BrrB-RggR"
@@ -32,10 +48,6 @@ pub const par_codes: List<Text> = [
   "gRrB-GRGB-gbgg-gGgr-RRgB-GbGr",
   "rbGB-GbbB-bbgB-BbrG-RgRB-gbBB",
 ]
-
-pub fn design_of(text: Str) -> Design {
-  Design.from_code(text) else panic("the test has a bad code")
-}
 
 // Some tiles and a plan, as the words and rows of a link.
 pub data Sketch { words: List<Text>, rows: List<Text> }

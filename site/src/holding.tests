@@ -1,7 +1,7 @@
 import random
 import test_tabs { BrowserTab, css, open_tab }
 import ./design { tile_name }
-import ./helpers { six_tiles }
+import ./helpers { six_tiles, words_of }
 import ./page_helpers { bench_code, cell, it_repeats, shown_plan, standing }
 
 with test_tabs
@@ -84,10 +84,6 @@ test "a tile that Undo takes out of your hand isn't put back in it by Redo" {
 
 type Move = pick | remove | add | duplicate | turn | book | undo | redo
 
-fn words_on(tab: BrowserTab) -> List<Text> {
-  bench_code(tab).split('-').list().map(word => "{word}")
-}
-
 // A few seeds stand in for a parameter, whose 200 runs would take minutes.
 test "whatever is done to the other tiles, the same one stays in hand" {
   set_time_limit(120s)
@@ -98,7 +94,7 @@ test "whatever is done to the other tiles, the same one stays in hand" {
   // them.
   var racks: List<List<Int>> = [[0, 1, 2, 3]], at = 0, held = 0
   for turn in 1..=50 {
-    (before, words) = (copy racks[at], words_on(tab))
+    (before, words) = (copy racks[at], words_of(bench_code(tab)))
     (index, fresh) = (dice.below(words.size), 10 * turn)
     name = tile_name(index)
     var made: List<Int>? = none
@@ -148,7 +144,7 @@ test "whatever is done to the other tiles, the same one stays in hand" {
     // Undo and Redo may pick the wrong one of two copies that stand side by side.
     is_copy = move is :undo | :redo
       and (shown - expected).abs() == 1
-      and words_on(tab)[shown] == words[held]
+      and words_of(bench_code(tab))[shown] == words[held]
     expect shown == expected or is_copy
     held = shown
   }

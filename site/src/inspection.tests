@@ -1,4 +1,4 @@
-import ./helpers { endless_code, par_codes, tiles_of }
+import ./helpers { endless_code, just_in_time_code, par_codes, six_tiles, tiles_of, too_late_code }
 import ./shape { largest, smallest_first }
 import ./tile { Edge, Glaze }
 
@@ -97,10 +97,10 @@ test "he agrees with the slow model about small shapes" (easy: [[Glaze; 4]; 3], 
 }
 
 test "a set without copies is searched in the order in which it stands, at no extra cost" {
-  expect inspect(tiles_of("GbGB-bbRB-RbBg-GbrB-bbrB-gGBB-RbGB")).steps == 2_999_986
+  expect inspect(tiles_of(just_in_time_code)).steps == 2_999_986
 }
 
-// README.md puts this to the owner.
+// README.md gives this example among its limits.
 test "removing the first of two copies reorders the tiles, which can outlast his shift" {
   others = "GbGB-GbrB-RbBg-bbRB-bbrB-gGBB"
   expect inspect(tiles_of("RbGB-{others}-RbGB")).verdict().score() == 25
@@ -143,7 +143,7 @@ test "a block that was asked for earns nothing until every shape before it is ru
 // The book finds its floors again without being asked for a shape, so it mustn't need more steps.
 test "whichever shape is asked for, he finds the usual floor, and in no fewer steps" {
   set_time_limit(120s)
-  tiles = tiles_of(each(par_codes[..15] + ["bbbb", "BRbg-GBgr", "GBBG-bRRb-rGGr-gbbg-BrrB-RggR"]))
+  tiles = tiles_of(each(par_codes[..15] + ["bbbb", "BRbg-GBgr", six_tiles]))
   usual = inspect(tiles)
   for shape in smallest_first() {
     inspection = inspect(tiles, shape)
@@ -159,11 +159,7 @@ test "whichever shape is asked for, he finds the usual floor, and in no fewer st
 
 test "the shape that's asked for comes out of the same shift" {
   set_time_limit(120s)
-
-  // These are the same tiles. He needs 2,999,986 steps for the first order, and 3,001,736 for the
-  // second.
-  just_in_time = tiles_of("GbGB-bbRB-RbBg-GbrB-bbrB-gGBB-RbGB")
-  too_late = tiles_of("GbGB-bbRB-gGBB-RbBg-bbrB-GbrB-RbGB")
+  (just_in_time, too_late) = (tiles_of(just_in_time_code), tiles_of(too_late_code))
   five = Shape { width: 5, height: 5 }
   expect inspect(just_in_time, five).steps == 2_999_986
   expect inspect(just_in_time, five).verdict().score() == 25

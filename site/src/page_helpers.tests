@@ -1,7 +1,8 @@
+// Steps that page tests take, and ways to read back what the page says.
 import test_tabs { BrowserTab, css, wait }
 import ./design { tile_name }
-import ./drawing_helpers { read_drawing, tile_at }
-import ./helpers { tiles_of }
+import ./drawing_helpers { read_drawing, read_letters }
+import ./helpers { tiles_of, words_of }
 import ./tile { Edge, Side }
 
 // Reads the tiles on the workbench back from their edges' labels, as a code.
@@ -63,23 +64,8 @@ pub fn shown_plan(tab: BrowserTab) -> Text {
     else panic("the plan has an odd size")
   expect tab.count(css(".cell")) == width * height
 
-  tiles = bench_code(tab)
   drawing = read_drawing(tab, ".plan", (0, 0), (width, height))
-  var rows: List<Text> = List.filled(height, "")
-  for y in 0..height {
-    for x in 0..width {
-      place = css(".plan [transform^='translate({x * 100 + 50} {y * 100 + 50})']")
-      if tab.texts(place) is [letter] {
-        expect tile_at(drawing, x, y) == tiles.split('-').list()[letter[0] - 'A']
-        rows[y].add(letter)
-      } else {
-        expect not drawing.has((x, y))
-        rows[y].add("x")
-      }
-    }
-  }
-
-  rows.join("-")
+  read_letters(tab, ".plan", drawing, words_of(bench_code(tab)), (width, height))
 }
 
 // Switches to the plan, and lays the one that the code describes.
@@ -98,4 +84,35 @@ pub fn lay_plan(tab: BrowserTab, code: Str) {
 
 pub const it_repeats = "Your plan repeats. He may still find a smaller block."
 
-pub fn standing(tab: BrowserTab) -> Text { tab.texts(css(".standing")).join("") }
+pub fn standing(tab: BrowserTab) -> Text { words_in(tab, ".standing") }
+
+pub fn stamp(tab: BrowserTab) -> Text { words_in(tab, ".stamp") }
+
+// What he says about a chosen size.
+pub fn answer(tab: BrowserTab) -> Text { words_in(tab, ".answer") }
+
+// The label over the block, or the attempt, that's in the room.
+pub fn tag(tab: BrowserTab) -> Text { words_in(tab, ".tag") }
+
+// The book's count of floors and stars.
+pub fn tally(tab: BrowserTab) -> Text { words_in(tab, ".tally") }
+
+// The words of something that the page has at most one of. They're empty just when it has none.
+fn words_in(tab: BrowserTab, selector: Str) -> Text {
+  words = tab.texts(css(selector)).join("")
+  expect tab.count(css(selector)) == if words == "" { 0 } else { 1 }
+  words
+}
+
+// The button for a size, which is named as it's written on the clipboard, such as "2×2".
+pub fn size(name: Str) -> Text { css(".clipboard button", text: name) }
+
+// The sizes that have that mark on the clipboard, in his usual order.
+pub fn marked(tab: BrowserTab, mark: Str) -> Text { tab.texts(css(".clipboard .{mark}")).join(" ") }
+
+// His stamp, the room and his clipboard all give a block of this size as his smallest.
+pub fn expect_find(tab: BrowserTab, width: Int, height: Int) {
+  expect stamp(tab) == "Score {width * height}"
+  expect tag(tab) == "His smallest: {width} × {height}"
+  expect marked(tab, "circled") == "{width}×{height}"
+}

@@ -2,22 +2,24 @@ import json
 import test_tabs { css, open_blank_tab, open_tab, wait }
 import ./drawing_helpers { expect_block, numbers_in, read_drawing }
 import ./helpers { par_codes }
-import ./page_helpers { bench_code, build, call_and_wait, cell, it_repeats, shown_plan, standing }
+import ./page_helpers {
+  bench_code, build, call_and_wait, cell, it_repeats, marked, shown_plan, stamp, standing, tally,
+}
 
 with test_tabs
 
 test "a find goes in the book, and gets its star once it's at par" {
   tab = open_tab("/")
-  expect tab.texts(css(".tally")) == ["0 of 18 floors, 0 stars"]
+  expect tally(tab) == "0 of 18 floors, 0 stars"
   build(tab, "gggg-BBrr-RRbb")
   call_and_wait(tab)
   expect tab.texts(css("#goal-4 small")) == ["3 tiles, par 2"]
-  expect tab.texts(css(".tally")) == ["1 of 18 floors, 0 stars"]
+  expect tally(tab) == "1 of 18 floors, 0 stars"
   expect tab.attribute(css("#goal-4 use[x='150'][y='50']"), "href") == "#book-4-2"
   tab.click("Remove A")
   call_and_wait(tab)
   expect tab.texts(css("#goal-4 small")) == ["2 tiles, par 2"]
-  expect tab.texts(css(".tally")) == ["1 of 18 floors, 1 star"]
+  expect tally(tab) == "1 of 18 floors, 1 star"
 }
 
 test "the best score outlasts a lower one and a reload, and its tiles can be had back" {
@@ -51,16 +53,14 @@ test "two tabs that search at the same time both add to the book" {
   first.click("Call the inspector")
   second.click("Call the inspector")
   wait(10s)
-  for tab in [first, second] {
-    expect tab.texts(css(".tally")) == ["2 of 18 floors, 2 stars"]
-  }
+  for tab in [first, second] { expect tally(tab) == "2 of 18 floors, 2 stars" }
 }
 
 test "a find is still shown in the book when it can't be saved" {
   tab = open_tab("/")
   tab.set_storage_full(true)
   call_and_wait(tab)
-  expect tab.texts(css(".tally")) == ["1 of 18 floors, 1 star"]
+  expect tally(tab) == "1 of 18 floors, 1 star"
 }
 
 test "new finds join those that an earlier version saved" {
@@ -93,7 +93,7 @@ test "every picture in a full book is a whole block of its own tiles, matching i
   tab = open_blank_tab()
   tab.store(:local, "book", "\{\"codes\":{json.encode(par_codes)}}")
   tab.visit("/")
-  expect tab.texts(css(".tally")) == ["18 of 18 floors, 18 stars"]
+  expect tally(tab) == "18 of 18 floors, 18 stars"
   expect tab.texts(css(".best")) == ["Best 36 of 36"]
   for position, code in par_codes {
     (width, height) = par_sizes[position]
@@ -122,7 +122,7 @@ test "he works on while the plan changes, and the book gives his block back as a
   for button in ["My plan", "Empty", cell(2, 2)] { tab.click(button) }
   expect standing(tab) == "1 empty, 0 clashes" and tab.is_visible("Stop the search")
   wait(30s)
-  expect tab.texts(css(".stamp")) == ["Score 36"] and tab.texts(css(".circled")) == ["6×6"]
+  expect stamp(tab) == "Score 36" and marked(tab, "circled") == "6×6"
   expect tab.count(css(".frame, .finished")) == 0
 
   tab.click("Remove A")

@@ -1,6 +1,7 @@
 import test_tabs { BoundingBox, BrowserTab, css, open_blank_tab, open_tab, wait }
 import ./page_helpers {
-  bench_code, call_and_wait, cell, click_edge, it_repeats, lay_plan, shown_plan, standing,
+  bench_code, call_and_wait, cell, click_edge, expect_find, it_repeats, lay_plan, shown_plan, stamp,
+  standing, tag, tally,
 }
 
 with test_tabs
@@ -21,26 +22,26 @@ test "a plan that repeats earns nothing, and changing it leaves his score on sho
   lay_plan(tab, "ABC-ABC-ABC")
   wait(10s)
   expect standing(tab) == it_repeats and tab.count(css(".stamp, .frame, .finished, .tag")) == 0
-  expect tab.texts(css(".tally")) == ["0 of 18 floors, 0 stars"]
+  expect tally(tab) == "0 of 18 floors, 0 stars"
 
   call_and_wait(tab)
-  expect tab.texts(css(".tag")) == ["His smallest: 3 × 1"] and tab.count(css(".plan")) == 0
+  expect tag(tab) == "His smallest: 3 × 1" and tab.count(css(".plan")) == 0
   tab.click("My plan")
   tab.type("Width", "2")
   expect shown_plan(tab) == "AB-AB-AB" and standing(tab) == "0 empty, 3 clashes"
   expect_crosses(tab, [(0, 50), (200, 50), (0, 150), (200, 150), (0, 250), (200, 250)])
-  expect tab.texts(css(".stamp")) == ["Score 3"] and tab.count(css(".frame, .finished, .tag")) == 0
+  expect stamp(tab) == "Score 3" and tab.count(css(".frame, .finished, .tag")) == 0
   tab.type("Width", "3")
   expect shown_plan(tab) == "ABx-ABx-ABx" and standing(tab) == "3 empty, 0 clashes"
   for _ in 0..2 { tab.click("Undo") }
   expect shown_plan(tab) == "ABC-ABC-ABC" and standing(tab) == it_repeats
-  expect tab.texts(css(".stamp")) == ["Score 3"]
+  expect stamp(tab) == "Score 3"
 
   lay_plan(tab, "A")
   expect standing(tab) == "0 empty, 1 clash"
   expect_crosses(tab, [(0, 50), (100, 50)])
   tab.click("The floor")
-  expect tab.texts(css(".tag")) == ["His smallest: 3 × 1"]
+  expect tag(tab) == "His smallest: 3 × 1"
 }
 
 test "a clash inside is marked once, and one that wraps is marked at both ends" {
@@ -141,13 +142,13 @@ test "a fit is one step, and takes his verdict away just when it changes a tile"
   tab.click("Fit my tiles")
   expect bench_code(tab) == "gBBg-bRRb-rGGr" and standing(tab) == it_repeats
   call_and_wait(tab)
-  expect tab.texts(css(".tag")) == ["His smallest: 3 × 3"] and tab.count(css("#goal-9 .star")) == 1
+  expect tag(tab) == "His smallest: 3 × 3" and tab.count(css("#goal-9 .star")) == 1
   tab.click("My plan")
   tab.click("Fit my tiles")
-  expect bench_code(tab) == "gBBg-bRRb-rGGr" and tab.texts(css(".stamp")) == ["Score 9"]
+  expect bench_code(tab) == "gBBg-bRRb-rGGr" and stamp(tab) == "Score 9"
   tab.click("Undo")
   expect bench_code(tab) == "BRbg-GBgr-RGrb" and shown_plan(tab) == "ABC-BCA-CAB"
-  expect standing(tab) == "0 empty, 9 clashes" and tab.count(css(".stamp")) == 0
+  expect standing(tab) == "0 empty, 9 clashes" and stamp(tab) == ""
 }
 
 test "a fit that changes a tile leaves his search undecided" {
@@ -155,7 +156,7 @@ test "a fit that changes a tile leaves his search undecided" {
   lay_plan(tab, "A")
   for button in ["Call the inspector", "My plan", "Fit my tiles"] { tab.click(button) }
   wait(10s)
-  expect tab.texts(css(".stamp")) == ["Undecided No score"]
+  expect stamp(tab) == "Undecided No score"
 }
 
 fn expect_fit(tab: BrowserTab, plan: Str, clashes: Int, fitted: Str) {
@@ -166,30 +167,29 @@ fn expect_fit(tab: BrowserTab, plan: Str, clashes: Int, fitted: Str) {
   expect standing(tab) == it_repeats and tab.count(css(".clash")) == 0
 }
 
-// His find is on show, and is all that's in the book.
-fn expect_find(tab: BrowserTab, width: Int, height: Int) {
+// He's called, and his find is on show and is all that's in the book.
+fn call_for_first_find(tab: BrowserTab, width: Int, height: Int) {
   call_and_wait(tab)
-  expect tab.texts(css(".tag")) == ["His smallest: {width} × {height}"]
-  expect tab.texts(css(".stamp")) == ["Score {width * height}"]
+  expect_find(tab, width, height)
   expect tab.texts(css("button.leaf strong")) == ["{width * height}"]
 }
 
 test "eight tiles are fitted to a 4 × 2, and score 8" {
   tab = open_tab("/?tiles=bbbb{"-bbbb".repeat(7)}")
   expect_fit(tab, "ABCD-EFGH", 16, "RBBB-GRRb-bGGr-rbbg-brrr-rggR-gBBG-BRRb")
-  expect_find(tab, 4, 2)
+  call_for_first_find(tab, 4, 2)
 }
 
 test "he may find a smaller block in a tile that the plan leaves out" {
   tab = open_tab("/?tiles=bbbb-bbbb-RbrB")
   expect_fit(tab, "AB-BA", 8, "rBBr-bRRb-RbrB")
-  expect_find(tab, 1, 1)
+  call_for_first_find(tab, 1, 1)
 }
 
 test "a fit can make copies of the plan's tiles, which keep their letters" {
   tab = open_tab("/?tiles=bbbb-bbbb-bbbb")
   expect_fit(tab, "AAB-ABC", 12, "bBBb-bBBb-bBBb")
-  expect_find(tab, 1, 1)
+  call_for_first_find(tab, 1, 1)
 }
 
 const six_by_six = "ABCDEF-BCDEFA-CDEFAB-DEFABC-EFABCD-FABCDE"
@@ -262,5 +262,5 @@ test "calling him from the plan brings his floor into sight on a phone" {
   wait(10s)
   floor = tab.bounding_box(css(".floor"))
   expect 0.0 <= floor.y and floor.y + floor.height <= 700.0
-  expect tab.texts(css(".tag")) == ["His smallest: 3 × 1"]
+  expect tag(tab) == "His smallest: 3 × 1"
 }

@@ -1,8 +1,9 @@
+import ./helpers { design_of }
+
 // A different design for each number below 1,296.
 fn numbered(number: Int) -> Design {
   digits = [1, 6, 36, 216].map(place => number / place % 6)
-  Design.from_code(digits.map(digit => "{"BbRrGg"[digit..digit + 1]}").join(""))
-    else panic("a bad code")
+  design_of(digits.map(digit => "{"BbRrGg"[digit..digit + 1]}").join(""))
 }
 
 test "a thousand designs are kept, and the one that was used longest ago goes first" {

@@ -1,6 +1,6 @@
 import test_tabs { css, open_tab, role, wait }
 import ./helpers { endless_code }
-import ./page_helpers { build, call_and_wait, click_edge }
+import ./page_helpers { build, call_and_wait, click_edge, marked, stamp, tag }
 
 with test_tabs
 
@@ -8,12 +8,12 @@ test "a find is scored by its area, and all before it is crossed off" {
   tab = open_tab("/")
   build(tab, "rbbb-BBbR-grGB-BbRb")
   call_and_wait(tab)
-  expect tab.texts(css(".stamp")) == ["Score 6"]
+  expect stamp(tab) == "Score 6"
   expect tab.texts(css(".detail"))
     == ["His smallest block is 3 × 2, so you score 6. Every smaller size up to 6 × 6 is ruled out."]
-  expect tab.texts(css(".circled")) == ["3×2"]
+  expect marked(tab, "circled") == "3×2"
   expect tab.bounding_box(css(".circled")).x == tab.bounding_box(css("li", text: "3×1")).x
-  expect tab.texts(css(".crossed")).join(" ") == "1×1 2×1 1×2 3×1 1×3 4×1 2×2 1×4 5×1 1×5 6×1"
+  expect marked(tab, "crossed") == "1×1 2×1 1×2 3×1 1×3 4×1 2×2 1×4 5×1 1×5 6×1"
 }
 
 test "his words go by the score" {
@@ -29,14 +29,14 @@ test "his words go by the score" {
   )
   tab = open_tab("/?tiles={code}")
   call_and_wait(tab)
-  expect tab.texts(css(".stamp")) == ["Score {score}"] and tab.texts(css(".quip")) == ["“{quip}”"]
+  expect stamp(tab) == "Score {score}" and tab.texts(css(".quip")) == ["“{quip}”"]
 }
 
 test "tiles that make no block get no score" {
   tab = open_tab("/")
   tab.click("Remove C")
   call_and_wait(tab)
-  expect tab.texts(css(".stamp")) == ["No block No score"]
+  expect stamp(tab) == "No block No score"
   expect tab.count(css(".crossed")) == 36 and tab.count(css(".finished")) == 0
 }
 
@@ -46,11 +46,11 @@ test "a search that's stopped is undecided, and can be begun again" {
   wait(150ms)
   tab.click("Stop the search")
   wait(10s)
-  expect tab.texts(css(".stamp")) == ["Undecided No score"]
+  expect stamp(tab) == "Undecided No score"
   expect tab.has_text(css(".detail"), "You stopped him with 1 of the 36 sizes ruled out.")
-  expect tab.texts(css(".crossed")) == ["1×1"] and tab.count(css(".finished")) == 0
+  expect marked(tab, "crossed") == "1×1" and tab.count(css(".finished")) == 0
   call_and_wait(tab)
-  expect tab.texts(css(".stamp")) == ["Score 3"]
+  expect stamp(tab) == "Score 3"
 }
 
 test "changing a tile in the middle of a search leaves it undecided" {
@@ -59,7 +59,7 @@ test "changing a tile in the middle of a search leaves it undecided" {
   wait(150ms)
   click_edge(tab, "A top")
   wait(10s)
-  expect tab.texts(css(".stamp")) == ["Undecided No score"]
+  expect stamp(tab) == "Undecided No score"
   expect tab.count(css(".crossed")) == 0 and tab.count(css(".finished")) == 0
 }
 
@@ -67,7 +67,7 @@ test "a search that outlasts his shift is undecided" {
   set_time_limit(120s)
   tab = open_tab("/?tiles={endless_code}")
   call_and_wait(tab)
-  expect tab.texts(css(".stamp")) == ["Undecided No score"]
+  expect stamp(tab) == "Undecided No score"
   expect tab.has_text(css(".detail"), "His shift ended after 3,000,000 steps")
   expect tab.count(css(".clipboard .open")) == 1
 }
@@ -76,7 +76,7 @@ test "a double click calls him, and doesn't stop him too" {
   tab = open_tab("/")
   tab.double_click("Call the inspector")
   wait(10s)
-  expect tab.texts(css(".stamp")) == ["Score 3"]
+  expect stamp(tab) == "Score 3"
 }
 
 test "someone with only a keyboard can find out what the gold mark means" {
@@ -108,8 +108,8 @@ test "every tooltip on the clipboard is explained in the rules" {
 test "a 4 × 4 whose tiles also make a 7 × 2 is only called his smallest, up to 6 × 6" {
   tab = open_tab("/?tiles=BrBR-bBbR-BrbB-bbbb-BRBB-bBBR-BBBr-brbr")
   call_and_wait(tab)
-  expect tab.texts(css(".stamp")) == ["Score 16"]
-  expect tab.texts(css(".tag")) == ["His smallest: 4 × 4"]
+  expect stamp(tab) == "Score 16"
+  expect tag(tab) == "His smallest: 4 × 4"
   expect tab.texts(css(".detail")) == [
     "His smallest block is 4 × 4, so you score 16. Every smaller size up to 6 × 6 is ruled out.",
   ]

@@ -1,9 +1,9 @@
 import test_tabs { BrowserTab, css, open_tab, wait }
 import ./drawing_helpers {
-  Drawing, expect_block, expect_no_clash, numbers_in, read_drawing, tile_at,
+  Drawing, expect_block, expect_no_clash, numbers_in, read_drawing, read_letters, tile_at,
 }
-import ./helpers { par_codes }
-import ./page_helpers { build, call_and_wait, click_edge }
+import ./helpers { par_codes, words_of }
+import ./page_helpers { build, call_and_wait, click_edge, expect_find, stamp, tag }
 
 with test_tabs
 
@@ -23,7 +23,7 @@ fn floor_row(tab: BrowserTab, y: Int, from: Int, to: Int) -> Text {
 test "his find is framed, and repeats from wall to wall" {
   tab = open_tab("/")
   call_and_wait(tab)
-  expect tab.texts(css(".tag")) == ["His smallest: 3 × 1"]
+  expect tag(tab) == "His smallest: 3 × 1"
   expect tab.texts(css(".finished .letter")) == ["A", "B", "C"]
   expect tab.count(css(".frame[width='300'][height='100']")) == 1
   expect floor_row(tab, -5, -9, 12) == "ABC".repeat(7)
@@ -56,9 +56,7 @@ test "a floor from a set with copies is drawn and lettered with the right tiles"
 fn expect_finished_floor(code: Str, width: Int, height: Int) {
   tab = open_tab("/?tiles={code}")
   call_and_wait(tab)
-  expect tab.texts(css(".stamp")) == ["Score {width * height}"]
-  expect tab.texts(css(".tag")) == ["His smallest: {width} × {height}"]
-  expect tab.texts(css(".circled")) == ["{width}×{height}"]
+  expect_find(tab, width, height)
   expect ["x", "y", "width", "height"].flat_map(name => numbers_in(tab, ".frame", name))
     == [width * 100, height * 100]
 
@@ -71,11 +69,7 @@ fn expect_finished_floor(code: Str, width: Int, height: Int) {
 
   expect_wall_to_wall(tab, floor)
   expect_lines_between_copies(tab, width, height)
-  for y in 0..height {
-    for x in 0..width {
-      expect tile_at(floor, x, y) == lettered_tile(tab, code, x, y)
-    }
-  }
+  expect not read_letters(tab, ".finished", floor, words_of(code), (width, height)).has('x')
 }
 
 fn expect_wall_to_wall(tab: BrowserTab, floor: Drawing) {
@@ -96,18 +90,11 @@ fn expect_lines_between_copies(tab: BrowserTab, width: Int, height: Int) {
     == lines.filter(y => y % height == 0)
 }
 
-// The player's tile whose letter is written at that place in the frame.
-fn lettered_tile(tab: BrowserTab, code: Str, x: Int, y: Int) -> Text {
-  place = css(".finished [transform^='translate({x * 100 + 50} {y * 100 + 50})']")
-  [letter] = tab.texts(place) else panic("there isn't just one letter at {x}, {y}")
-  code.split('-').list()[letter[0] - 'A']
-}
-
 test "all of a 6 × 6 can be seen, on a phone and on a wide, low screen" {
   set_time_limit(120s)
   tab = open_tab("/?tiles=bBRR-RBbB-rrrb-BRBB-bbBb-Bbbr")
   call_and_wait(tab)
-  expect tab.texts(css(".stamp")) == ["Score 36"]
+  expect stamp(tab) == "Score 36"
   for (width, height) in [(340, 700), (1920, 500)] {
     tab.resize(width, height)
     expect_inside(tab, ".frame", ".floor")
@@ -128,7 +115,7 @@ test "at every score, the tag calls the block his smallest, and his report gives
     "Every smaller size up to 6 × 6 is ruled out."
   }
 
-  expect tab.texts(css(".tag")) == ["His smallest: {width} × {height}"]
+  expect tag(tab) == "His smallest: {width} × {height}"
   expect tab.texts(css(".detail"))
     == ["His smallest block is {width} × {height}, so you score {width * height}. {assurance}"]
 }
@@ -144,8 +131,8 @@ test "the tag's words fit inside it, and it fits in the room, on a phone too" {
     expect_inside(tab, ".tag rect", ".floor")
 
     // The words keep clear of its round ends.
-    (words, tag) = (tab.bounding_box(css(".tag text")), tab.bounding_box(css(".tag rect")))
-    expect words.width + tag.height <= tag.width
+    (words, outline) = (tab.bounding_box(css(".tag text")), tab.bounding_box(css(".tag rect")))
+    expect words.width + outline.height <= outline.width
   }
 }
 
@@ -183,7 +170,7 @@ test "while he searches, no shape is full and none is called smallest" {
   var tags = Set<Text>()
   while tab.is_visible("Stop the search") {
     expect tab.count(css(".attempt use")) < tab.count(css(".chalk"))
-    for tag in tab.texts(css(".tag")) { tags.add(tag) }
+    tags.add(tag(tab))
     wait(50ms)
   }
 

@@ -1,5 +1,8 @@
 import test_tabs { BrowserTab, css, open_tab, wait }
-import ./page_helpers { bench_code, call_and_wait, it_repeats, lay_plan, shown_plan, standing }
+import ./helpers { overtime_code }
+import ./page_helpers {
+  bench_code, call_and_wait, it_repeats, lay_plan, shown_plan, stamp, standing, tally,
+}
 
 with test_tabs
 
@@ -67,7 +70,7 @@ test "a link's notice says what came with it, and the book's comes just for a ne
   expect notices(tab) == [welcome]
   tab.click("Call the inspector")
   wait(1s)
-  expect tab.texts(css(".stamp")) == ["Score 1"] and notices(tab) == [welcome]
+  expect stamp(tab) == "Score 1" and notices(tab) == [welcome]
 
   tab.visit("/?tiles=RbrB&plan=Ax")
   expect notices(tab) == ["That link's tiles were already on your workbench."]
@@ -136,10 +139,10 @@ test "a linked plan follows a removal and a turn, and Undo outlasts a reload" {
 test "a plan that repeats is no help to him if his shift runs out" {
   set_time_limit(120s)
   plan = each("", "&plan=BFGDE-EBFGD-DEBFG-GDEBF-FGDEB")
-  tab = open_tab("/?tiles=gbBB-RgRB-bbgB-gbgB-rbGB-BbrG-GbbB{plan}")
+  tab = open_tab("/?tiles={overtime_code}{plan}")
   if plan != "" { expect standing(tab) == it_repeats }
   call_and_wait(tab)
-  expect tab.texts(css(".stamp")) == ["Undecided No score"]
+  expect stamp(tab) == "Undecided No score"
   expect tab.has_text(css(".detail"), "after 3,000,000 steps, with 30 of the 36 sizes ruled out.")
-  expect tab.texts(css(".tally")) == ["0 of 18 floors, 0 stars"]
+  expect tally(tab) == "0 of 18 floors, 0 stars"
 }

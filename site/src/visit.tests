@@ -1,5 +1,5 @@
 import test_tabs { BrowserTab, css, open_blank_tab, open_tab, wait }
-import ./page_helpers { bench_code, call_and_wait, click_edge }
+import ./page_helpers { bench_code, call_and_wait, click_edge, stamp, tally }
 
 with test_tabs
 
@@ -45,10 +45,10 @@ test "every way of changing the tiles takes his verdict away, and is saved" {
   set_time_limit(120s)
   (tab, way) = (open_midgame(), each(Way.all))
   call_and_wait(tab)
-  expect tab.texts(css(".stamp")) == ["Score 3"] and marks_of_a_find(tab) == [1, 1, 3]
+  expect stamp(tab) == "Score 3" and marks_of_a_find(tab) == [1, 1, 3]
   change_tiles(tab, way)
   expect bench_code(tab) == way.leaves
-  expect tab.count(css(".stamp")) == 0 and marks_of_a_find(tab) == [0, 0, 0]
+  expect stamp(tab) == "" and marks_of_a_find(tab) == [0, 0, 0]
   tab.reload()
   expect bench_code(tab) == way.leaves
 }
@@ -61,29 +61,29 @@ test "every way of changing the tiles leaves his search undecided, and out of th
   change_tiles(tab, way)
   wait(10s)
   expect bench_code(tab) == way.leaves
-  expect tab.texts(css(".stamp")) == ["Undecided No score"] and marks_of_a_find(tab) == [0, 0, 0]
-  expect tab.texts(css(".tally")) == ["1 of 18 floors, 1 star"]
+  expect stamp(tab) == "Undecided No score" and marks_of_a_find(tab) == [0, 0, 0]
+  expect tally(tab) == "1 of 18 floors, 1 star"
 }
 
 test "a link's tiles get a verdict of their own" {
   tab = open_tab("/")
   call_and_wait(tab)
   tab.visit("/?tiles=BBrr-RRbb")
-  expect tab.count(css(".stamp")) == 0 and marks_of_a_find(tab) == [0, 0, 0]
+  expect stamp(tab) == "" and marks_of_a_find(tab) == [0, 0, 0]
   call_and_wait(tab)
-  expect tab.texts(css(".stamp")) == ["Score 4"]
+  expect stamp(tab) == "Score 4"
 }
 
 test "his verdict stays if the book gives back the same tiles" {
   tab = open_tab("/")
   call_and_wait(tab)
   tab.click(css("#goal-3 button"))
-  expect tab.texts(css(".stamp")) == ["Score 3"]
+  expect stamp(tab) == "Score 3"
 
   // Its block went in the plan, which is one step, however often it's opened.
   tab.click(css("#goal-3 button"))
   tab.click("Undo")
-  expect tab.texts(css(".stamp")) == ["Score 3"] and tab.is_disabled("Undo")
+  expect stamp(tab) == "Score 3" and tab.is_disabled("Undo")
 }
 
 test "a change in another tab disturbs neither these tiles nor his search" {
@@ -91,6 +91,6 @@ test "a change in another tab disturbs neither these tiles nor his search" {
   tab.click("Call the inspector")
   other.click("Remove A")
   wait(10s)
-  expect bench_code(tab) == "BRbg-GBgr-RGrb" and tab.texts(css(".stamp")) == ["Score 3"]
-  expect bench_code(other) == "GBgr-RGrb" and other.count(css(".stamp")) == 0
+  expect bench_code(tab) == "BRbg-GBgr-RGrb" and stamp(tab) == "Score 3"
+  expect bench_code(other) == "GBgr-RGrb" and stamp(other) == ""
 }

@@ -1,5 +1,5 @@
 import test_tabs { css, open_tab }
-import ./page_helpers { bench_code, call_and_wait, click_edge, edge_selector }
+import ./page_helpers { bench_code, call_and_wait, click_edge, edge_selector, stamp }
 
 with test_tabs
 
@@ -64,12 +64,12 @@ test "changes are undone and redone, and each takes the verdict away" {
   expect tab.is_disabled("Undo") and tab.is_disabled("Redo")
   tab.click("Copy A")
   call_and_wait(tab)
-  expect tab.count(css(".stamp")) == 1
+  expect stamp(tab) != ""
   tab.click("Undo")
-  expect bench_code(tab) == "BRbg-GBgr-RGrb" and tab.count(css(".stamp")) == 0
+  expect bench_code(tab) == "BRbg-GBgr-RGrb" and stamp(tab) == ""
   call_and_wait(tab)
   tab.click("Redo")
-  expect bench_code(tab) == "BRbg-GBgr-RGrb-BRbg" and tab.count(css(".stamp")) == 0
+  expect bench_code(tab) == "BRbg-GBgr-RGrb-BRbg" and stamp(tab) == ""
 }
 
 test "a saved design that's damaged gives way to the first one" {
