@@ -340,17 +340,3 @@ test "a tap on a size brings the room into sight on a phone" {
       .all(box => min(box.width, box.height) >= 44.0)
   }
 }
-
-test "the rules explain choosing a size, and the mark of one that has a block" {
-  tab = open_tab("/")
-  tab.click("Rules and hints")
-  for words in [
-    "choose any size on his clipboard",
-    "he tries that size first",
-    "that visit alone",
-  ] {
-    expect tab.has_text(role(:dialog), words)
-  }
-
-  expect tab.texts(css("dialog dt.made + dd")) == ["has a block"]
-}

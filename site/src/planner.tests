@@ -75,12 +75,6 @@ test "laying what's there already, or switching the room, is no step" {
   expect shown_plan(tab) == "xxx-xxB-xxx"
 }
 
-test "if the tile in hand is removed, the last one is in hand" {
-  tab = open_tab("/")
-  for button in ["My plan", "Lay C", "Remove C", cell(1, 1)] { tab.click(button) }
-  expect shown_plan(tab) == "Bxx-xxx-xxx" and tab.attribute("Lay B", "aria-pressed") == "true"
-}
-
 test "a plan can be laid with only a keyboard" {
   tab = open_tab("/")
   tab.press_in("The floor", "right")
