@@ -1,10 +1,7 @@
 // A loose patch of tiles that shows the player how their set fits together. It's laid outward from
 // the middle and no tile is ever lifted, so a gap doesn't mean that the set can't cover a floor.
+import ./shape { Spot }
 import ./tile { Side, Tile }
-
-pub data Spot { x: Int, y: Int }
-
-fn Spot.beside(self, side: Side) -> Spot { Spot { x: @x + side.dx, y: @y + side.dy } }
 
 pub type DryRun {
   tiles: List<Tile>,

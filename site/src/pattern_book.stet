@@ -5,10 +5,13 @@ import ./block { Block }
 import ./book { Goal, goals }
 import ./commands
 import ./design { Design }
-import ./floor_art { FloorTile, TileStock }
+import ./floor_art { BlockTiles, square_view_box }
 import ./progress
-import ./shape { Shape, smallest_first }
+import ./shape { smallest_first }
 import ./tile_art { tile_size }
+
+// The room round each picture, for the tabs on its rim.
+const margin = tile_size / 2
 
 pub view PatternBook() {
   live stars = goals.count(goal => progress.book.has_star(goal))
@@ -43,18 +46,17 @@ view Collected(goal: Goal, block: Block) {
     commands.jump_to("top")
   }
 
-  width = block.shape.width
-
   <button
     class="plain leaf"
     data-tip="Put these tiles on the workbench, and this block in your plan"
     on.click={reopen()}
   >
-    <svg viewBox={view_box(block.shape)} role="img" aria-label="A {block.shape.label()} block">
-      <TileStock set="book-{goal.score}" tiles={block.tiles}/>
-      for cell, index in block.cells key cell {
-        <FloorTile set="book-{goal.score}" index={index} x={cell % width} y={cell / width}/>
-      }
+    <svg
+      viewBox={square_view_box(block.shape, margin)}
+      role="img"
+      aria-label="A {block.shape.label()} block"
+    >
+      <BlockTiles set="book-{goal.score}" block={block}/>
     </svg>
     <strong>"{goal.score}"</strong>
     <small>"{block.tiles.size.with_noun("tile", "tiles")}, par {goal.par}"</small>
@@ -70,7 +72,7 @@ view Missing(goal: Goal) {
   squarest = shapes.min_by(shape => shape.width + shape.height) else return
 
   <div class="leaf missing">
-    <svg viewBox={view_box(squarest)} aria-hidden="true">
+    <svg viewBox={square_view_box(squarest, margin)} aria-hidden="true">
       for x in 0..=squarest.width {
         <path d="M{x * tile_size} 0 V{squarest.height * tile_size}"/>
       }
@@ -79,10 +81,4 @@ view Missing(goal: Goal) {
     <strong>"{goal.score}"</strong>
     <small>"Par {goal.par}"</small>
   </div>
-}
-
-// A square around the shape, with room for its tabs.
-fn view_box(shape: Shape) -> Text {
-  side = (max(max(shape.width, shape.height), 3) + 1) * tile_size
-  "{(shape.width * tile_size - side) / 2} {(shape.height * tile_size - side) / 2} {side} {side}"
 }

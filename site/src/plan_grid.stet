@@ -1,9 +1,10 @@
 // The plan's cells, with a mark on each clash.
 import ./bench
 import ./design { tile_name }
-import ./floor_art { FloorLetter, FloorTile, TileStock, middle }
+import ./floor_art { FloorLetter, FloorTile, TileStock, middle, square_view_box }
+import ./grid_keys { arrow_side, is_shortcut }
 import ./joints { has_clash }
-import ./shape { Shape }
+import ./shape { Spot }
 import ./tile { Side }
 import ./tile_art { tile_size }
 
@@ -16,30 +17,31 @@ pub view PlanGrid(in_hand: Int?) {
   live plan = bench.design.plan
   live tab_stop = min(@visited, @plan.cells.size - 1)
 
-  width = @plan.shape.width
+  shape = @plan.shape
 
   <svg
     class="plan"
-    viewBox={view_box(@plan.shape)}
+    viewBox={square_view_box(shape, margin)}
     role="group"
-    aria-label="A {@plan.shape.label()} plan"
+    aria-label="A {shape.label()} plan"
   >
     <TileStock set="plan" tiles={bench.design.tiles}/>
     <g aria-hidden="true">
       for cell, laid in @plan.cells key cell {
         if laid is some(index) {
-          <FloorTile set="plan" index={index} x={cell % width} y={cell / width}/>
-          <FloorLetter index={index} x={cell % width} y={cell / width}/>
+          <FloorTile set="plan" index={index} spot={shape.spot_of(cell)}/>
+          <FloorLetter index={index} spot={shape.spot_of(cell)}/>
         }
       }
     </g>
     for cell, laid in @plan.cells key cell {
+      spot = shape.spot_of(cell)
       <rect
         id="cell-{cell}"
         class="cell"
         class.vacant={laid is none}
-        x={cell % width * tile_size}
-        y={cell / width * tile_size}
+        x={spot.x * tile_size}
+        y={spot.y * tile_size}
         width={tile_size}
         height={tile_size}
         role="button"
@@ -52,11 +54,11 @@ pub view PlanGrid(in_hand: Int?) {
     }
     <g class="clashes" aria-hidden="true">
       for cell in 0..@plan.cells.size {
-        (x, y) = (cell % width, cell / width)
+        spot = shape.spot_of(cell)
         for side in Side.all if has_clash(bench.design, cell, side) {
           // A joint that wraps has a second end, on the left or top rim.
-          if side is :right | :bottom or x + side.dx < 0 or y + side.dy < 0 {
-            <ClashMark x={x} y={y} side={side}/>
+          if side is :right | :bottom or spot.x + side.dx < 0 or spot.y + side.dy < 0 {
+            <ClashMark spot={spot} side={side}/>
           }
         }
       }
@@ -65,12 +67,9 @@ pub view PlanGrid(in_hand: Int?) {
 }
 
 fn press(event: KeyEvent, cell: Int, in_hand: Int?) {
-  if event.ctrl or event.alt or event.meta { return }
+  if is_shortcut(event) { return }
   match event.key {
-    "ArrowUp" => move_focus(cell, :top)
-    "ArrowRight" => move_focus(cell, :right)
-    "ArrowDown" => move_focus(cell, :bottom)
-    "ArrowLeft" => move_focus(cell, :left)
+    key if arrow_side(key) is some(side) => move_focus(cell, side)
     "Enter" | " " => bench.apply(:lay(cell, in_hand))
     "Delete" | "Backspace" => bench.apply(:lay(cell, none))
     else => {
@@ -86,15 +85,10 @@ fn move_focus(cell: Int, side: Side) {
   Window.focus("cell-{bench.design.plan.shape.neighbor(cell, side)}")
 }
 
-// A square round the plan, so that the page keeps still as it's resized.
-fn view_box(shape: Shape) -> Text {
-  side = max(max(shape.width, shape.height), 3) * tile_size + 2 * margin
-  "{(shape.width * tile_size - side) / 2} {(shape.height * tile_size - side) / 2} {side} {side}"
-}
-
 fn describe(cell: Int) -> Text {
   plan = bench.design.plan
-  place = "Row {cell / plan.shape.width + 1}, column {cell % plan.shape.width + 1}"
+  spot = plan.shape.spot_of(cell)
+  place = "Row {spot.y + 1}, column {spot.x + 1}"
   index = plan.cells[cell] else return "{place}: empty"
   clashes = Side.all
     .filter(side => has_clash(bench.design, cell, side))
@@ -102,8 +96,9 @@ fn describe(cell: Int) -> Text {
   "{place}: {tile_name(index)}{clashes.join("")}"
 }
 
-view ClashMark(x: Int, y: Int, side: Side) {
-  (across, down) = (middle(x) + side.dx * tile_size / 2, middle(y) + side.dy * tile_size / 2)
+view ClashMark(spot: Spot, side: Side) {
+  across = middle(spot.x) + side.dx * tile_size / 2
+  down = middle(spot.y) + side.dy * tile_size / 2
 
   <g class="clash" transform="translate({across} {down})">
     <circle r="15"/>

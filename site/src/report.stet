@@ -1,11 +1,11 @@
 // The strip below the room: the inspector, what he says, and his clipboard.
 import ./commands
+import ./grid_keys { arrow_side, is_shortcut }
 import ./inspection { Verdict }
 import ./marks { Mark, mark_for }
 import ./portrait { Portrait }
 import ./remarks { remark_on, words_for }
-import ./shape { Shape, largest, smallest_first }
-import ./tile { Side }
+import ./shape { Length, Shape, longest_side, smallest_first }
 import ./visit
 
 pub view Report() {
@@ -82,20 +82,15 @@ view Entry(shape: Shape, is_tab_stop: Bool, on.visit) {
 
 // The arrows wrap round the clipboard, as they do round the plan.
 fn move_focus(event: KeyEvent, from: Shape) {
-  if event.ctrl or event.alt or event.meta { return }
-  side: Side = match event.key {
-    "ArrowUp" => :top
-    "ArrowRight" => :right
-    "ArrowDown" => :bottom
-    "ArrowLeft" => :left
-    else => return
-  }
-
-  cell = largest.cell_at(from.width - 1 + side.dx, from.height - 1 + side.dy)
-  next = Shape { width: cell % largest.width + 1, height: cell / largest.width + 1 }
+  if is_shortcut(event) { return }
+  side = arrow_side(event.key) else return
+  next = Shape { width: wrapped(from.width + side.dx), height: wrapped(from.height + side.dy) }
   Window.focus(entry_id(next))
   event.prevent_default()
 }
+
+// One less than the shortest length is the longest, and one more than the longest is the shortest.
+fn wrapped(length: Int) -> Length { (length - 1).floor_mod(longest_side) + 1 }
 
 fn entry_id(shape: Shape) -> HtmlName { "size-{shape.width}-{shape.height}" }
 

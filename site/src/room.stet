@@ -4,11 +4,11 @@ import widgets/tabs
 import ./bench { Scene }
 import ./block { Block }
 import ./dry_run { DryRun }
-import ./floor_art { FloorLetter, FloorTile, TileStock, middle }
+import ./floor_art { BlockTiles, FloorLetter, FloorTile, TileStock, middle }
 import ./planner { Planner }
 import ./props { Bucket, Cat, Plant }
 import ./search { Search }
-import ./shape { Shape }
+import ./shape { Shape, Spot }
 import ./tile_art { tile_size }
 import ./visit
 
@@ -90,8 +90,8 @@ view LooseTiles() {
       <text class="gap" x={middle(spot.x)} y={middle(spot.y)}>"?"</text>
     }
     for spot, index in @patch.laid key (spot.x, spot.y) {
-      <FloorTile set="bench" index={index} x={spot.x} y={spot.y}/>
-      <FloorLetter index={index} x={spot.x} y={spot.y}/>
+      <FloorTile set="bench" index={index} spot={spot}/>
+      <FloorLetter index={index} spot={spot}/>
     }
   </g>
 }
@@ -103,15 +103,16 @@ fn centered(shape: Shape) -> Text {
 
 // The chalk outline of a shape, with the tiles that he has down so far.
 view Attempt(search: Search) {
-  width = search.shape.width
+  lens = search.shape.spot_of(search.laid.size)
 
   <g class="attempt" transform={centered(search.shape)}>
     <TileStock set="tried" tiles={search.tiles}/>
     for cell in 0..search.shape.area() {
+      spot = search.shape.spot_of(cell)
       <rect
         class="chalk"
-        x={cell % width * tile_size}
-        y={cell / width * tile_size}
+        x={spot.x * tile_size}
+        y={spot.y * tile_size}
         width={tile_size}
         height={tile_size}
       />
@@ -119,13 +120,10 @@ view Attempt(search: Search) {
     // They're faint, since they change too quickly to be comfortable at full strength.
     <g opacity="0.45">
       for cell, index in search.laid key cell {
-        <FloorTile set="tried" index={index} x={cell % width} y={cell / width}/>
+        <FloorTile set="tried" index={index} spot={search.shape.spot_of(cell)}/>
       }
     </g>
-    <g
-      class="lens"
-      style.translate="{middle(search.laid.size % width)}px {middle(search.laid.size / width)}px"
-    >
+    <g class="lens" style.translate="{middle(lens.x)}px {middle(lens.y)}px">
       <path d="M50 50 L115 115"/>
       <circle r="68"/>
     </g>
@@ -135,13 +133,8 @@ view Attempt(search: Search) {
 
 // A block of the size that the player chose. It lies alone, since only his smallest spreads.
 view AskedBlock(block: Block) {
-  width = block.shape.width
-
   <g class="asked" transform={centered(block.shape)}>
-    <TileStock set="asked" tiles={block.tiles}/>
-    for cell, index in block.cells key cell {
-      <FloorTile set="asked" index={index} x={cell % width} y={cell / width}/>
-    }
+    <BlockTiles set="asked" block={block}/>
     <Frame block={block} words="As you asked:"/>
   </g>
 }
@@ -156,7 +149,7 @@ view FinishedFloor(block: Block) {
     for y in top..bottom {
       for x in left..right {
         <g class="spreading" style.animation-delay="{arrival_ms(shape, x, y)}ms">
-          <FloorTile set="found" index={block.index_at(x, y)} x={x} y={y}/>
+          <FloorTile set="found" index={block.index_at(x, y)} spot={Spot { x, y }}/>
         </g>
       }
     }
@@ -194,7 +187,7 @@ view Frame(block: Block, words: Str) {
   <rect class="frame-shadow" width={width * tile_size} height={height * tile_size}/>
   <rect class="frame" width={width * tile_size} height={height * tile_size}/>
   for cell, index in block.cells key cell {
-    <FloorLetter index={index} x={cell % width} y={cell / width}/>
+    <FloorLetter index={index} spot={block.shape.spot_of(cell)}/>
   }
   <Tag shape={block.shape} words={words} width={460}/>
 }

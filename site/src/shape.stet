@@ -15,6 +15,20 @@ pub fn Shape.area(self) -> Int { @width * @height }
 // Its spaces don't break, so that a size is never split across two lines.
 pub fn Shape.label(self) -> Text { "{@width}\u{a0}×\u{a0}{@height}" }
 
+// A place on the floor, counted in tiles from the origin, where y grows downward.
+pub data Spot { x: Int, y: Int }
+
+pub fn Spot.beside(self, side: Side) -> Spot { Spot { x: @x + side.dx, y: @y + side.dy } }
+
+// Where a cell lies when the shape's top left cell is at the origin.
+pub fn Shape.spot_of(self, cell: Int) -> Spot {
+  claim if 0 <= cell < @area() {
+    0 <= result.x < @width and 0 <= result.y < @height and @cell_at(result.x, result.y) == cell
+  }
+
+  Spot { x: cell % @width, y: cell / @width }
+}
+
 // The cell that lands on (x, y) when the shape is repeated in every direction from (0, 0).
 pub fn Shape.cell_at(self, x: Int, y: Int) -> Int {
   claim 0 <= result < @area()

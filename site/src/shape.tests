@@ -4,6 +4,11 @@ test "a corner's neighbors wrap around to the opposite sides" {
   expect Side.all.map(side => shape.neighbor(11, side)) == [7, 8, 3, 10]
 }
 
+test "cells lie in reading order" {
+  spots = [0, 3, 4, 11].map(cell => Shape { width: 4, height: 3 }.spot_of(cell))
+  expect spots.map(spot => (spot.x, spot.y)) == [(0, 0), (3, 0), (0, 1), (3, 2)]
+}
+
 test "a lone cell is its own neighbor" (side: Side) {
   expect Shape { width: 1, height: 1 }.neighbor(0, side) == 0
 }
