@@ -49,8 +49,8 @@ pub fn begin_search() {
 }
 
 // Returns false if he's already searching.
-pub fn ask_for(shape: Shape) -> Bool {
-  if not make(:ask_for(shape)) { return false }
+pub fn choose_size(shape: Shape) -> Bool {
+  if not make(:choose_size(shape)) { return false }
   @scene = :floor
   true
 }

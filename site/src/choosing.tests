@@ -168,7 +168,7 @@ test "one size's tooltip doesn't keep the mouse from the size that it covers" {
 }
 
 // The room has a block of that size and no other tile, and each letter lies on its own tile.
-fn expect_asked_block(tab: BrowserTab, code: Str, width: Int, height: Int) {
+fn expect_chosen_block(tab: BrowserTab, code: Str, width: Int, height: Int) {
   expect answer(tab) == "Your tiles make a block of {width} × {height}."
   expect tag(tab) == "As you asked: {width} × {height}"
   expect marked(tab, "made") == "{width}×{height}" and marked(tab, "circled") == ""
@@ -186,7 +186,7 @@ test "a block of the chosen size is in the room at once, and goes in the book as
   wait_for_answer(tab)
   expect marked(tab, "crossed") == ""
   while tab.is_visible("Stop the search") {
-    expect_asked_block(tab, code, 3, 3)
+    expect_chosen_block(tab, code, 3, 3)
     expect stamp(tab) == "" and tally(tab) == "0 of 18 floors, 0 stars"
     wait(250ms)
   }
@@ -205,7 +205,7 @@ test "a larger block stays long enough to be seen, and then only the smallest sc
   tab.click(size("6×5"))
   wait_for_answer(tab)
   wait(1900ms)
-  expect_asked_block(tab, code, 6, 5)
+  expect_chosen_block(tab, code, 6, 5)
   wait(1s)
   expect stamp(tab) == "Score 1" and tag(tab) == "His smallest: 1 × 1"
   expect answer(tab) == "Your tiles make a block of 6 × 5."
@@ -221,7 +221,7 @@ test "if he's stopped, a block of the chosen size stays in the room, with no sco
   wait(each(0s, 3s))
   tab.click("Stop the search")
   wait(10s)
-  expect_asked_block(tab, six_tiles, 6, 6)
+  expect_chosen_block(tab, six_tiles, 6, 6)
   expect stamp(tab) == "Undecided No score" and tab.count(css(".best, .caption")) == 0
   expect tab.has_text(css(".detail"), "with {tab.count(css(".crossed"))} of the 36 sizes ruled out")
   tab.click("Call the inspector")
@@ -234,9 +234,9 @@ test "changing a tile while he works takes the block and his answer away" {
   tab = open_tab("/")
   tab.click(size("6×2"))
   wait_for_answer(tab)
-  expect tab.count(css(".asked")) == 1
+  expect tab.count(css(".chosen")) == 1
   click_edge(tab, "A top")
-  expect stamp(tab) == "Undecided No score" and answer(tab) == "" and tab.count(css(".asked")) == 0
+  expect stamp(tab) == "Undecided No score" and answer(tab) == "" and tab.count(css(".chosen")) == 0
 }
 
 test "a screen reader is told what's on the floor" {
@@ -257,7 +257,7 @@ test "the chosen block and its tag fit the room, on a phone too" {
   wait_for_answer(tab)
   for (width, height) in [(340, 700), (1280, 800), (1920, 500)] {
     tab.resize(width, height)
-    (floor, frame) = (tab.bounding_box(css(".floor")), tab.bounding_box(css(".asked .frame")))
+    (floor, frame) = (tab.bounding_box(css(".floor")), tab.bounding_box(css(".chosen .frame")))
     (outline, words) = (tab.bounding_box(css(".tag rect")), tab.bounding_box(css(".tag text")))
     expect floor.y <= outline.y and frame.y + frame.height <= floor.y + floor.height
     expect floor.x <= frame.x and words.width + outline.height <= outline.width

@@ -17,8 +17,8 @@ pub live list: List<Command<Action>> = [
   Command { id: Action.redo, label: "Redo", keys: "mod+shift+z" },
 ]
 
-pub fn run(chosen: Action, key: KeyEvent) {
-  match chosen {
+pub fn run(command: Action, key: KeyEvent) {
+  match command {
     :select_tool(tool) => bench.select_tool(tool)
     // Each repeat of a held key would take back what the one before it did.
     :call_or_stop => if not key.repeat { call_or_stop() }
@@ -33,8 +33,8 @@ pub fn call_or_stop() {
   Window.scroll_into_view("scene")
 }
 
-pub fn ask_for(shape: Shape) {
-  if not bench.ask_for(shape) { return }
+pub fn choose_size(shape: Shape) {
+  if not bench.choose_size(shape) { return }
   Window.scroll_into_view("scene")
 
   // Coming up from the clipboard, that stops short of the room if the window can't hold both.

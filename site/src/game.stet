@@ -11,6 +11,14 @@ import ./shape { Shape }
 // He's `interrupted` if the tiles were changed while he was searching.
 pub type Phase = away | interrupted | searching(Inspection) | reported(Inspection)
 
+// The work that he's doing, or has reported on.
+pub fn Phase.inspection(self) -> read Inspection? {
+  match self {
+    :away | :interrupted => none
+    :searching(inspection) | :reported(inspection) => inspection
+  }
+}
+
 // A design `is_adopted` if it came whole, from a link or the book, and not by a change to the last.
 pub type Version { design: Design, is_adopted: Bool = false }
 
@@ -81,7 +89,7 @@ pub fn Game.answer(self) -> Answer? {
   claim if result is some(:made(block)) { block.tiles == @design().tiles }
   claim if result is some(:unmade(shape)) { is_ruled_out(@design().tiles, shape) }
 
-  :searching(inspection) | :reported(inspection) = @phase else return none
+  inspection = try @phase.inspection()
   match try inspection.answer() {
     :made(block) => Answer.made(block.made_from(@design().tiles))
     :unmade(shape) => {
@@ -226,7 +234,7 @@ fn Game.go_to(edit self, take next: Version, cause: Cause) {
 
 pub fn Game.begin_search(edit self) {
   claim @design() == old @design()
-  claim @phase is :searching(inspection) and inspection.steps == 0 and inspection.asked is none
+  claim @phase is :searching(inspection) and inspection.steps == 0 and inspection.chosen is none
 
   // The tiles are all that he's given, so the plan can't affect him.
   claim @phase == :searching(Inspection(@design().tiles))
@@ -235,7 +243,7 @@ pub fn Game.begin_search(edit self) {
 }
 
 // Calls him afresh, to try that shape first. Returns false if he's already searching.
-pub fn Game.ask_for(edit self, shape: Shape) -> ignorable Bool {
+pub fn Game.choose_size(edit self, shape: Shape) -> ignorable Bool {
   claim result == (old @phase is not :searching(_))
   claim if result {
     identical(self, Game { ..old self, phase: :searching(Inspection(@design().tiles, shape)) })

@@ -14,7 +14,7 @@ table Sample | code: Str                | stamp: Str | period: (Int, Int) {
   clashing   | "BBBB"                   | "no block" | (7, 7)
 }
 
-type Step = adopt(Sample) | undo | redo | call | ask(Shape) | stop | settle_one | finish
+type Step = adopt(Sample) | undo | redo | call | choose(Shape) | stop | settle_one | finish
 
 fn shown(game: Game) -> Text {
   match game.verdict() {
@@ -40,7 +40,7 @@ fn has_block(sample: Sample, shape: Shape) -> Bool {
 test "a game agrees with a plain list of designs" (steps: List<Step>) {
   var game = Game(design_of(Sample.stripes.code), [])
   var samples: List<Sample> = [:stripes], at = 0, expected = "nothing"
-  var asked: Shape? = none, is_answered = false
+  var chosen: Shape? = none, is_answered = false
   for step in steps {
     (was_code, was_searching) = (samples[at].code, expected == "searching")
     match step {
@@ -63,13 +63,13 @@ test "a game agrees with a plain list of designs" (steps: List<Step>) {
       :call => {
         game.begin_search()
         expected = "searching"
-        asked = none
+        chosen = none
       }
-      :ask(shape) => {
-        expect game.ask_for(shape) == not was_searching
+      :choose(shape) => {
+        expect game.choose_size(shape) == not was_searching
         expected = "searching"
         if not was_searching {
-          asked = shape
+          chosen = shape
           is_answered = false
         }
       }
@@ -96,11 +96,11 @@ test "a game agrees with a plain list of designs" (steps: List<Step>) {
 
     if samples[at].code.cut('/').0 != was_code.cut('/').0 {
       expected = if was_searching { "undecided" } else { "nothing" }
-      asked = none
+      chosen = none
     }
 
     expect game.design().to_code() == samples[at].code and shown(game) == expected
-    answered = if is_answered { asked } else { none }
+    answered = if is_answered { chosen } else { none }
     expect answer_shown(game) == answered.map(shape => (shape, has_block(samples[at], shape)))
   }
 }
@@ -112,7 +112,7 @@ fn begin(words: [Text]) -> Game {
 }
 
 fn steps_and_clipboard(game: Game) -> (Int, List<Mark>) {
-  :searching(inspection) | :reported(inspection) = game.phase else panic("he hasn't been called")
+  inspection = game.phase.inspection() else panic("he hasn't been called")
   (inspection.steps, smallest_first().map(shape => mark_for(shape, inspection)))
 }
 
@@ -157,16 +157,16 @@ test "a copy tips no set over the end of his shift, either way" {
   expect expect_same_visit(words_of(code), words_of("GbGB-{code}")) == stamp
 }
 
-fn ask(code: Str, shape: Shape) -> Game {
+fn choose(code: Str, shape: Shape) -> Game {
   var game = Game(design_of(code), [])
-  game.ask_for(shape)
+  game.choose_size(shape)
   game
 }
 
 test "every size gets the right answer, which stays to the end of the visit" {
   sample = each(Sample.all)
   for shape in smallest_first() {
-    var game = ask(sample.code, shape)
+    var game = choose(sample.code, shape)
     expect game.answer() is none
     while game.phase is :searching(_) {
       game.continue_search(steps_in_a_shift)
@@ -179,10 +179,10 @@ test "every size gets the right answer, which stays to the end of the visit" {
 
 test "a size with a block is marked as one, and circled only if it proves the smallest" {
   (shape, last_mark) = each((Shape { width: 3, height: 1 }, Mark.circled), (largest, Mark.made))
-  var game = ask(Sample.stripes.code, shape), marks = List<Mark>()
+  var game = choose(Sample.stripes.code, shape), marks = List<Mark>()
   while game.phase is :searching(_) {
     game.continue_search(steps_in_a_shift)
-    :searching(inspection) | :reported(inspection) = game.phase else panic("he has gone")
+    inspection = game.phase.inspection() else panic("he has gone")
     marks.push(mark_for(shape, inspection))
   }
 
@@ -190,8 +190,8 @@ test "a size with a block is marked as one, and circled only if it proves the sm
   expect marks.size >= 3 and marks.all(mark => mark == :made)
 }
 
-test "a block that was asked for names the first of each copy on the workbench" {
-  var game = ask("BRbg-BRbg-GBgr-GBgr-RGrb", Shape { width: 6, height: 1 })
+test "a block of the chosen size names the first of each copy on the workbench" {
+  var game = choose("BRbg-BRbg-GBgr-GBgr-RGrb", Shape { width: 6, height: 1 })
   game.continue_search(steps_in_a_shift)
   expect game.answer() is some(:made(block)) and block.cells == [0, 2, 4, 0, 2, 4]
 }

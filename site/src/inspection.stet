@@ -1,5 +1,5 @@
 // The inspector's whole job: to search every shape, smallest first, and give a verdict. The player
-// may ask him to try one shape ahead of its turn.
+// may choose one shape for him to try ahead of its turn.
 import ./block { Block, is_ruled_out, stays_ruled_out }
 import ./copies { a_later_copy_is_left_out, without_copies }
 import ./search { Search, progress_adds_up }
@@ -33,51 +33,51 @@ pub fn Verdict.score(self) -> Int? {
   }
 }
 
-// What he has found out about the shape that he was asked to try first.
+// What he has found out about the chosen shape.
 pub type Answer = made(Block) | unmade(Shape)
 
 // He works on the first of each tile alone, so a copy can't cost him a step.
 pub type Inspection {
-  pub readonly asked: Shape?,
+  pub readonly chosen: Shape?,
   shapes: List<Shape>,
   // How many of the shapes come before the one that's being searched.
   position: Int = 0,
   pub readonly search: Search,
-  // A block of the shape that was asked for, once he has left it to look for a smaller one.
-  kept: Block? = none,
+  // A block of the chosen shape, once he has left it to look for a smaller one.
+  chosen_block: Block? = none,
   pub readonly steps: Int = 0,
 }
   claim every shape: Shape { @shapes.has(shape) }
   claim every later in 0..@shapes.size {
-    every earlier in 0..later { is_tried_before(@asked, @shapes[earlier], @shapes[later]) }
+    every earlier in 0..later { is_tried_before(@chosen, @shapes[earlier], @shapes[later]) }
   }
   claim 0 <= @position < @shapes.size and @search.shape == @shapes[@position]
   claim every earlier in 0..@position {
-    @kept?.shape == @shapes[earlier] or is_ruled_out(@search.tiles, @shapes[earlier])
+    @chosen_block?.shape == @shapes[earlier] or is_ruled_out(@search.tiles, @shapes[earlier])
   }
-  claim if @kept is some(block) {
+  claim if @chosen_block is some(block) {
     block.tiles == @search.tiles
-      and @asked == block.shape
+      and @chosen == block.shape
       and comes_before(@search.shape, block.shape)
   }
   claim 0 <= @steps <= steps_in_a_shift
 
-pub fn Inspection.new(tiles: [Tile], asked: Shape? = none) -> Inspection {
+pub fn Inspection.new(tiles: [Tile], chosen: Shape? = none) -> Inspection {
   claim result.search.tiles == without_copies(tiles)
   claim result.steps == 0 and result.can_go_on()
-  claim result.asked == asked
+  claim result.chosen == chosen
 
-  // He begins at the beginning: with the shape that's asked for, if there is one.
-  claim every shape: Shape { not is_tried_before(asked, shape, result.search.shape) }
-  claim if asked is some(shape) { result.search.shape == shape }
+  // He begins at the beginning: with the chosen shape, if there is one.
+  claim every shape: Shape { not is_tried_before(chosen, shape, result.search.shape) }
+  claim if chosen is some(shape) { result.search.shape == shape }
 
-  shapes = search_order(asked)
-  Inspection { asked, search: Search(without_copies(tiles), shapes[0]), shapes }
+  shapes = search_order(chosen)
+  Inspection { chosen, search: Search(without_copies(tiles), shapes[0]), shapes }
 }
 
 // The smallest block that he has come across so far.
 fn Inspection.best_block(self) -> Block? {
-  if @search.block() is some(block) { block } else { @kept }
+  if @search.block() is some(block) { block } else { @chosen_block }
 }
 
 // What he can say so far. It's undecided until the search has finished.
@@ -116,16 +116,18 @@ pub fn Inspection.verdict_on(self, tiles: [Tile]) -> Verdict {
   }
 }
 
-// He has no answer until he has settled the shape that was asked for.
+// He has no answer until he has settled the chosen shape.
 pub fn Inspection.answer(self) -> Answer? {
   claim (result is none)
-    == (@asked is none or (@asked == @search.shape and not @search.is_settled()))
-  claim if result is some(:made(block)) { @asked == block.shape and block.tiles == @search.tiles }
-  claim if result is some(:unmade(shape)) { @asked == shape and is_ruled_out(@search.tiles, shape) }
+    == (@chosen is none or (@chosen == @search.shape and not @search.is_settled()))
+  claim if result is some(:made(block)) { @chosen == block.shape and block.tiles == @search.tiles }
+  claim if result is some(:unmade(shape)) {
+    @chosen == shape and is_ruled_out(@search.tiles, shape)
+  }
 
-  shape = try @asked
+  shape = try @chosen
   if shape != @search.shape {
-    return if @kept is some(block) { Answer.made(block) } else { Answer.unmade(shape) }
+    return if @chosen_block is some(block) { Answer.made(block) } else { Answer.unmade(shape) }
   }
 
   if @search.block() is some(block) { return Answer.made(block) }
@@ -145,27 +147,29 @@ pub fn Inspection.can_go_on(self) -> Bool { @steps < steps_in_a_shift and not @i
 pub fn Inspection.ruled_out(self) -> List<Shape> {
   claim every shape in result { is_ruled_out(@search.tiles, shape) }
 
-  from = if @kept is none { 0 } else { 1 }
-  @shapes[from..if @search.is_exhausted() { @position + 1 } else { @position }]
+  // The only shape that he moves on from without ruling it out is a chosen one that has a block.
+  passed = if @search.is_exhausted() { @position + 1 } else { @position }
+  @shapes[..passed].filter(shape => @chosen_block?.shape != shape)
 }
 
-// He was asked for a shape, and has yet to rule out some shape that usually comes before it.
-pub fn Inspection.is_out_of_turn(self) -> Bool {
-  asked = @asked else return false
+// If his shift ends now, a plain call might still do better. That's no longer so once he has ruled
+// out every shape that usually comes before the chosen one, since it would take the same steps.
+pub fn Inspection.choice_may_be_to_blame(self) -> Bool {
+  chosen = @chosen else return false
   ruled_out = @ruled_out()
-  @shapes.any(shape => shape.rank() < asked.rank() and not ruled_out.has(shape))
+  @shapes.any(shape => shape.rank() < chosen.rank() and not ruled_out.has(shape))
 }
 
 // He has moved on to a later shape, or to a later arrangement of the same one.
 pub spec fn Inspection.is_past(self, earlier: Inspection) -> Bool {
-  is_tried_before(@asked, earlier.search.shape, @search.shape)
+  is_tried_before(@chosen, earlier.search.shape, @search.shape)
     or (@search.shape == earlier.search.shape and @search.is_past(earlier.search))
 }
 
 // Takes that many steps, unless he finishes first or his shift ends.
 pub fn Inspection.advance(edit self, step_count: Int) {
   claim never panics
-  claim @search.tiles == old @search.tiles and @asked == old @asked
+  claim @search.tiles == old @search.tiles and @chosen == old @chosen
   claim old @steps <= @steps <= old @steps + max(step_count, 0)
   claim if @can_go_on() { @steps == old @steps + max(step_count, 0) }
 
@@ -184,7 +188,7 @@ pub fn Inspection.advance(edit self, step_count: Int) {
     if not @can_go_on() { return }
     @steps += 1
     if @search.is_settled() {
-      @kept = @best_block()
+      @chosen_block = @best_block()
       @position += 1
       @search = Search(@search.tiles, @shapes[@position])
     } else {
@@ -196,7 +200,7 @@ pub fn Inspection.advance(edit self, step_count: Int) {
 }
 
 // A whole shift's work, all at once.
-pub fn inspect(tiles: [Tile], asked: Shape? = none) -> Inspection {
+pub fn inspect(tiles: [Tile], chosen: Shape? = none) -> Inspection {
   claim terminates
   claim never panics
   claim result.search.tiles == without_copies(tiles)
@@ -204,7 +208,7 @@ pub fn inspect(tiles: [Tile], asked: Shape? = none) -> Inspection {
   // A player who lets him work is never denied a verdict because he went home early.
   claim if result.verdict() is :undecided { result.steps == 3_000_000 }
 
-  var inspection = Inspection(tiles, asked)
+  var inspection = Inspection(tiles, chosen)
   inspection.advance(steps_in_a_shift)
   inspection
 }
@@ -219,24 +223,24 @@ pub proof fn score_is_never_too_high(finding: Finding, rival: Block) {
 
 // Wherever a later copy of a tile stands, he does the same work with it as without it, and says the
 // same. So it can't cost a score, however little of his shift is to spare.
-pub proof fn a_copy_changes_nothing(tiles: [Tile], at: Int, others: [Tile], asked: Shape?) {
+pub proof fn a_copy_changes_nothing(tiles: [Tile], at: Int, others: [Tile], chosen: Shape?) {
   require 0 <= at < tiles.size and tiles[..at].has(tiles[at])
   require others == tiles.without(at)
 
-  spec with_copy = inspect(tiles, asked)
-  spec without_copy = inspect(others, asked)
+  spec with_copy = inspect(tiles, chosen)
+  spec without_copy = inspect(others, chosen)
   claim with_copy.steps == without_copy.steps and with_copy.ruled_out() == without_copy.ruled_out()
   claim with_copy.verdict() == without_copy.verdict()
     and with_copy.answer() == without_copy.answer()
   claim with_copy.verdict_on(tiles).score() == without_copy.verdict_on(others).score()
 
   // The page takes his steps a few at a time, from this same start.
-  claim Inspection(tiles, asked) == Inspection(others, asked)
+  claim Inspection(tiles, chosen) == Inspection(others, chosen)
 
   a_later_copy_is_left_out(tiles, at, others)
 }
 
-// Removing the first of two copies can change the order of the tiles, and asking for a shape
+// Removing the first of two copies can change the order of the tiles, and choosing a shape
 // changes the order of the shapes. Either can change how long he takes. Neither can change what he
 // decides, if he finishes both times.
 pub proof fn order_changes_no_decision(first: Inspection, second: Inspection) {

@@ -120,7 +120,7 @@ fn shapes_tried(code: Str, width: Int, height: Int) -> List<Int> {
   tried
 }
 
-test "he tries the shape that's asked for first, and never again" {
+test "he tries the chosen shape first, and never again" {
   (stripes, checks) = ("BRbg-GBgr-RGrb", "BBrr-RRbb")
   expect shapes_tried(stripes, 2, 2) == [22, 11, 21, 12, 31]
   expect shapes_tried(stripes, 2, 1) == [21, 11, 12, 31]
@@ -130,7 +130,7 @@ test "he tries the shape that's asked for first, and never again" {
   expect shapes_tried("RbrB", 1, 1) == [11]
 }
 
-test "a block that was asked for earns nothing until every shape before it is ruled out" {
+test "a block of the chosen shape earns nothing until every shape before it is ruled out" {
   var inspection = Inspection(tiles_of("BBrr-RRbb"), Shape { width: 2, height: 2 })
   while inspection.ruled_out().size < 6 {
     expect inspection.verdict() is :undecided
@@ -140,8 +140,8 @@ test "a block that was asked for earns nothing until every shape before it is ru
   expect inspection.verdict().score() == 4
 }
 
-// The book finds its floors again without being asked for a shape, so it mustn't need more steps.
-test "whichever shape is asked for, he finds the usual floor, and in no fewer steps" {
+// The book finds its floors again with no chosen shape, so it mustn't need more steps.
+test "whichever shape is chosen, he finds the usual floor, and in no fewer steps" {
   set_time_limit(120s)
   tiles = tiles_of(each(par_codes[..15] + ["bbbb", "BRbg-GBgr", six_tiles]))
   usual = inspect(tiles)
@@ -157,7 +157,7 @@ test "whichever shape is asked for, he finds the usual floor, and in no fewer st
   }
 }
 
-test "the shape that's asked for comes out of the same shift" {
+test "the chosen shape comes out of the same shift" {
   set_time_limit(120s)
   (just_in_time, too_late) = (tiles_of(just_in_time_code), tiles_of(too_late_code))
   five = Shape { width: 5, height: 5 }

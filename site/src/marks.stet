@@ -15,7 +15,7 @@ pub fn mark_for(shape: Shape, inspection: Inspection) -> Mark {
   spec verdict = inspection.verdict()
   claim if result == :crossed { is_ruled_out(inspection.search.tiles, shape) }
   claim (result == :circled) == (verdict is :smallest(finding) and finding.block.shape == shape)
-  claim (result == :made or (result == :circled and inspection.asked == shape))
+  claim (result == :made or (result == :circled and inspection.chosen == shape))
     == (inspection.answer() is some(:made(block)) and block.shape == shape)
 
   // The clipboard leaves out nothing that his verdict, his answer or his count rests on.
@@ -24,16 +24,16 @@ pub fn mark_for(shape: Shape, inspection: Inspection) -> Mark {
     result == :crossed
   }
 
-  claim if is_tried_before(inspection.asked, shape, inspection.search.shape)
+  claim if is_tried_before(inspection.chosen, shape, inspection.search.shape)
       and result != :crossed {
-    inspection.asked == shape and result is :made | :circled
+    inspection.chosen == shape and result is :made | :circled
   }
 
-  claim if inspection.answer() is some(:unmade(asked)) and asked == shape { result == :crossed }
+  claim if inspection.answer() is some(:unmade(chosen)) and chosen == shape { result == :crossed }
   claim (result == :crossed) == inspection.ruled_out().has(shape)
 
   // It says nothing of a size that he hasn't come to.
-  claim (result == :untried) == is_tried_before(inspection.asked, inspection.search.shape, shape)
+  claim (result == :untried) == is_tried_before(inspection.chosen, inspection.search.shape, shape)
 
   if inspection.ruled_out().has(shape) { return :crossed }
   if inspection.verdict() is :smallest(finding) and finding.block.shape == shape { return :circled }

@@ -4,21 +4,21 @@ import ./design { Change, Design }
 import ./game { Game }
 import ./shape { Shape }
 
-pub type Move = apply(Change) | adopt(Design) | undo | redo | call | ask_for(Shape)
+pub type Move = apply(Change) | adopt(Design) | undo | redo | call | choose_size(Shape)
 
 pub fn Move.is_allowed_in(self, game: Game) -> Bool {
   match self {
     :apply(_) | :adopt(_) | :call => true
     :undo => game.history.can_undo()
     :redo => game.history.can_redo()
-    :ask_for(_) => game.phase is not :searching(_)
+    :choose_size(_) => game.phase is not :searching(_)
   }
 }
 
 // Whether it's aimed at the design that's on show, and would mean something else with another.
 pub fn Move.is_about_design_on_show(self) -> Bool {
   match self {
-    :apply(_) | :call | :ask_for(_) => true
+    :apply(_) | :call | :choose_size(_) => true
     :adopt(_) | :undo | :redo => false
   }
 }
@@ -31,7 +31,7 @@ pub fn Move.make(self, edit game: Game) -> ignorable Bool {
     :undo => return game.undo()
     :redo => return game.redo()
     :call => game.begin_search()
-    :ask_for(shape) => game.ask_for(shape)
+    :choose_size(shape) => game.choose_size(shape)
   }
 
   false

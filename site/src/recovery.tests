@@ -33,7 +33,7 @@ fn replayed(moves: [Move]) -> (Text, Text) {
 
 test "an early edit or call brings the design that was on show, on top of what came back" {
   expect replayed([:apply(:add)]) == ("bbbb-bbbb bbbb RRrr GGgg", "bbbb bbbb-bbbb")
-  expect replayed([each(Move.call, Move.ask_for(largest))]) == ("bbbb RRrr GGgg", "bbbb")
+  expect replayed([each(Move.call, Move.choose_size(largest))]) == ("bbbb RRrr GGgg", "bbbb")
 }
 
 test "an early link goes straight on top of what came back, and its Undo gives that" {

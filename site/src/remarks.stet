@@ -30,7 +30,7 @@ pub fn remark_on(phase: Phase) -> Remark {
 }
 
 fn doing(inspection: Inspection) -> Text {
-  if inspection.asked is some(shape) and inspection.answer() is none {
+  if inspection.chosen is some(shape) and inspection.answer() is none {
     return "He's trying {shape.label()} first, as you asked."
   }
 
@@ -61,8 +61,8 @@ pub proof fn his_answer_is_true(game: Game, answer: Answer, shape: Shape) {
 pub proof fn his_advice_is_fair(inspection: Inspection) {
   spec remark = remark_on(:reported(inspection))
   spec is_out_of_time = inspection.verdict() is :undecided and inspection.steps == 3_000_000
-  spec has_skipped_a_size = inspection.asked is some(asked) and any shape: Shape {
-    comes_before(shape, asked) and not inspection.ruled_out().has(shape)
+  spec has_skipped_a_size = inspection.chosen is some(chosen) and any shape: Shape {
+    comes_before(shape, chosen) and not inspection.ruled_out().has(shape)
   }
 
   claim (remark.quip == "Five o'clock. Next time, bring fewer tiles.")
@@ -88,7 +88,7 @@ fn report_on(inspection: Inspection) -> Remark {
       undecided("I hadn't finished!", "You stopped him {progress}.")
     :undecided => {
       reason = "His shift ended after {steps_in_a_shift.with_commas()} steps, {progress}."
-      if inspection.is_out_of_turn() {
+      if inspection.choice_may_be_to_blame() {
         advice = "He may finish if you call him without choosing a size."
         Remark { ..undecided("Five o'clock.", reason), advice }
       } else {

@@ -24,7 +24,7 @@ pub view Report() {
       </div>
       if visit.verdict is some(verdict) { <Stamp verdict={verdict}/> }
     </div>
-    <Checklist/>
+    <HisClipboard/>
   </section>
 }
 
@@ -42,7 +42,7 @@ view Stamp(verdict: Verdict) {
 }
 
 // Every size of block, with its width across and its height down.
-view Checklist() {
+view HisClipboard() {
   // Tab stops at just one size: the one that last had the focus.
   var tab_stop = Shape { width: 1, height: 1 }
 
@@ -57,9 +57,10 @@ view Checklist() {
 }
 
 view Entry(shape: Shape, is_tab_stop: Bool, on.visit) {
-  live mark: Mark = match visit.phase {
-    :away | :interrupted => :untried
-    :searching(inspection) | :reported(inspection) => mark_for(shape, inspection)
+  live mark: Mark = if visit.phase.inspection() is some(inspection) {
+    mark_for(shape, inspection)
+  } else {
+    :untried
   }
 
   <li class={@mark.name} style.grid-column="{shape.width}" style.grid-row="{shape.height}">
@@ -71,7 +72,7 @@ view Entry(shape: Shape, is_tab_stop: Bool, on.visit) {
       aria-label="{shape.label()}: {@mark.meaning}"
       aria-disabled={visit.phase is :searching(_)}
       data-tip="{shape.label()}: {@mark.meaning}"
-      on.click={commands.ask_for(shape)}
+      on.click={commands.choose_size(shape)}
       on.keydown={move_focus(event, shape)}
       on.focus={on.visit()}
     >

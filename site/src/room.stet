@@ -39,7 +39,7 @@ pub view Room() {
 
 view Floor() {
   live found: Block? = if visit.verdict is some(:smallest(finding)) { finding.block } else { none }
-  live asked: Block? = if visit.answer is some(:made(block)) { block } else { none }
+  live chosen: Block? = if visit.answer is some(:made(block)) { block } else { none }
 
   (right, bottom) = (half_width * tile_size, half_height * tile_size)
 
@@ -49,13 +49,13 @@ view Floor() {
     viewBox="{-right} {-bottom} {2 * right} {2 * bottom}"
     preserveAspectRatio="xMidYMid slice"
     role="img"
-    aria-label={describe(@found, @asked)}
+    aria-label={describe(@found, @chosen)}
   >
     <TileStock set="bench" tiles={bench.design.tiles}/>
     if @found is some(block) {
       <FinishedFloor block={block}/>
-    } else if @asked is some(block) {
-      <AskedBlock block={block}/>
+    } else if @chosen is some(block) {
+      <ChosenBlock block={block}/>
     } else if visit.phase is :searching(inspection) {
       <Attempt search={inspection.search}/>
     } else {
@@ -68,17 +68,17 @@ view Floor() {
     <label class="caption">
       <input type="checkbox" role="switch" checked={edit @shows_marks}/>"Show his marks"
     </label>
-  } else if @asked is none and visit.phase is not :searching(_) {
+  } else if @chosen is none and visit.phase is not :searching(_) {
     <p class="caption">"A quick dry run of your tiles. The inspector tries harder."</p>
   }
 }
 
-fn describe(found: Block?, asked: Block?) -> Text {
+fn describe(found: Block?, chosen: Block?) -> Text {
   if found is some(block) {
     return "A floor on which a {block.shape.label()} block repeats"
   }
 
-  if asked is some(block) { return "A {block.shape.label()} block, as you asked" }
+  if chosen is some(block) { return "A {block.shape.label()} block, as you asked" }
   "An unfinished floor"
 }
 
@@ -132,9 +132,9 @@ view Attempt(search: Search) {
 }
 
 // A block of the size that the player chose. It lies alone, since only his smallest spreads.
-view AskedBlock(block: Block) {
-  <g class="asked" transform={centered(block.shape)}>
-    <BlockTiles set="asked" block={block}/>
+view ChosenBlock(block: Block) {
+  <g class="chosen" transform={centered(block.shape)}>
+    <BlockTiles set="chosen" block={block}/>
     <Frame block={block} words="As you asked:"/>
   </g>
 }

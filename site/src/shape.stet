@@ -61,9 +61,9 @@ pub spec fn comes_before(first: Shape, second: Shape) -> Bool {
   first_area < second_area or (first_area == second_area and first.width > second.width)
 }
 
-// A shape that the player has asked for comes ahead of all the others, which keep their order.
-pub spec fn is_tried_before(asked: Shape?, first: Shape, second: Shape) -> Bool {
-  asked != second and (asked == first or comes_before(first, second))
+// A shape that the player has chosen comes ahead of all the others, which keep their order.
+pub spec fn is_tried_before(chosen: Shape?, first: Shape, second: Shape) -> Bool {
+  chosen != second and (chosen == first or comes_before(first, second))
 }
 
 pub fn Shape.rank(self) -> (Int, Int) { (@area(), -@width) }
@@ -93,12 +93,12 @@ pub fn smallest_first() -> List<Shape> {
 }
 
 // Every shape, once each, in the order that he tries them on one visit.
-pub fn search_order(asked: Shape?) -> List<Shape> {
+pub fn search_order(chosen: Shape?) -> List<Shape> {
   claim every shape: Shape { result.has(shape) }
   claim every later in 0..result.size {
-    every earlier in 0..later { is_tried_before(asked, result[earlier], result[later]) }
+    every earlier in 0..later { is_tried_before(chosen, result[earlier], result[later]) }
   }
 
-  first = asked else return smallest_first()
+  first = chosen else return smallest_first()
   [first] + smallest_first().filter(shape => shape != first)
 }

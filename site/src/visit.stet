@@ -27,7 +27,7 @@ task work {
 fn pause() -> Duration {
   :searching(inspection) = @phase else return 30ms
 
-  // He rests on a block that he was asked for, so that it's seen before a smaller one replaces it.
+  // He rests on a block of the chosen size, so that it's seen before a smaller one replaces it.
   if inspection.search.block() is not none { return 2s }
   if inspection.search.shape.area() <= 4 { 100ms } else { 30ms }
 }
