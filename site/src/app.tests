@@ -1,7 +1,21 @@
 import test_tabs { css, open_tab }
 import ./helpers { endless_code }
+import ./page_helpers { call_and_wait, click_edge, expect_find }
 
 with test_tabs
+
+test "the example in README.md runs as shown" {
+  tab = open_tab("/")
+  call_and_wait(tab)
+  expect_find(tab, 3, 1)
+  for (brush, name) in [("Gold", "A"), ("Red", "B"), ("Blue", "C")] {
+    tab.click(brush)
+    click_edge(tab, "{name} bottom")
+  }
+
+  call_and_wait(tab)
+  expect_find(tab, 3, 3)
+}
 
 test "a full rack fits a phone" {
   tab = open_tab("/?tiles={endless_code}")
