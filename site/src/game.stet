@@ -291,6 +291,8 @@ pub fn Game.continue_search(edit self, step_count: Int) {
   :searching(so_far) = @phase else return
   var inspection = copy so_far
   for _ in 0..step_count {
+    invariant if so_far.answer() is some(answer) { inspection.answer() == answer }
+
     inspection.advance(1)
     if inspection.search.is_settled() { break }
   }
